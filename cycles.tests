@@ -1,0 +1,26 @@
+// These tests look inside the heap. Those in tests/ see only what a user does.
+import ./tests/nodes { add, new_heap }
+
+test "a freed object isn't mistaken for the one that takes its slot" {
+  var heap = new_heap()
+  first = add(edit heap)
+  stale = first.id
+  heap.release(first)
+  second = add(edit heap)
+  expect second.id.slot == stale.slot
+  expect heap.has(second.id) and not heap.has(stale)
+}
+
+test "a slot is retired before its version can wrap around" {
+  var heap = new_heap()
+  first = add(edit heap)
+  heap.release(first)
+  heap.cells[0].version = last_version - 1
+
+  last = add(edit heap)
+  stale = last.id
+  expect stale.slot == 0
+  heap.release(last)
+  next = add(edit heap)
+  expect next.id.slot == 1 and heap.size() == 1 and not heap.has(stale)
+}

@@ -1,0 +1,85 @@
+// What the heap knows about each object, apart from its value: its count, and its place in one list
+// of all the slots.
+
+// The number of the place where an object is stored.
+pub type Slot = u32
+
+type Header {
+  count: u32,
+  position: u32,  // Where this slot is in the ledger's order.
+
+  // The one word of scratch space, which is 0 when it's not in use. It links a dying object to the
+  // next one.
+  scratch: u32 = 0,
+}
+
+pub type Ledger {
+  headers: List<Header> = [],
+
+  // The slots that are in use, followed by the vacant ones.
+  order: List<Slot> = [],
+  pub readonly size: Size = 0,
+
+  // A stack of the objects whose counts have reached zero. It's threaded through their headers, so
+  // that freeing a long chain needs neither recursion nor memory.
+  dying_top: Slot = 0,
+  dying_size: Size = 0,
+}
+
+pub fn Ledger.new() -> Ledger { Ledger {} }
+pub fn Ledger.count(self, slot: Slot) -> u32 { @headers[slot].count }
+
+// Returns the slot for a new object, whose count is 1.
+pub fn Ledger.add(edit self) -> Slot {
+  position = u32.of(@size) else panic("a heap holds at most 2^32 objects")
+  header = Header { count: 1, position }
+  if position == @order.size {
+    @order.push(u32(@headers.size))
+    @headers.push(header)
+  }
+
+  slot = @order[position]
+  @headers[slot] = header
+  @size += 1
+  slot
+}
+
+// Makes a slot vacant.
+pub fn Ledger.remove(edit self, slot: Slot) {
+  @size -= 1
+  @swap(@headers[slot].position, @size)
+}
+
+// Takes back the slot that `add` has just returned, and never offers it again.
+pub fn Ledger.retire_newest(edit self) {
+  @size -= 1
+  @swap(@size, @order.size - 1)
+  _ = @order.pop()
+}
+
+fn Ledger.swap(edit self, first: Int, second: Int) {
+  if first == second { return }
+  @order.swap(first, second)
+  @headers[@order[first]].position = u32(first)
+  @headers[@order[second]].position = u32(second)
+}
+
+pub fn Ledger.increment(edit self, slot: Slot) { @headers[slot].count += 1 }
+
+// Lowers a count. If that leaves it at zero, `next_dying` will return the slot.
+pub fn Ledger.decrement(edit self, slot: Slot) {
+  edit header = @headers[slot]
+  header.count -= 1
+  if header.count > 0 { return }
+  header.scratch = @dying_top
+  @dying_top = slot
+  @dying_size += 1
+}
+
+pub fn Ledger.next_dying(edit self) -> Slot? {
+  if @dying_size == 0 { return none }
+  slot = @dying_top
+  @dying_top = replace(edit @headers[slot].scratch, 0)
+  @dying_size -= 1
+  slot
+}
