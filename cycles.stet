@@ -1,8 +1,12 @@
-// A heap of reference-counted objects for a scripting library.
+// A heap of reference-counted objects for a scripting library, which frees cycles without being
+// told where the host keeps its references.
+//
+// A collection subtracts the links among a group of objects from their counts. Any remainder is an
+// outside holder, and whatever those holders can't reach is garbage.
 
 pub module
 
-import ./ledger { Ledger, Slot }
+import ./ledger { Graph, Ledger, Slot }
 
 // A slot that reaches this version is never used again, since starting over at 0 would make its old
 // ids find new objects.
@@ -27,6 +31,12 @@ pub trait Object: Owned {
 
 // The version counts the objects that have been freed from this slot.
 type Cell<T: Object> { version: u32, value: T? }
+
+// What one collection did.
+pub data Report {
+  checked: Size = 0,      // The objects in the group.
+  unreachable: Size = 0,  // Those of them that no outside holder reached.
+}
 
 pub type Heap<T: Object> { cells: List<Cell<T>>, ledger: Ledger }
 
@@ -82,6 +92,23 @@ pub fn Heap.release(edit self, take reference: Ref) {
   @free_dying()
 }
 
+// Frees the objects that no outside holder can reach.
+pub fn Heap.collect(edit self) -> Report {
+  checked = @ledger.size
+  start = @ledger.separate(Links { cells: @cells }, 0, checked)
+  for position in start..checked {
+    slot = @ledger.slot_at(position)
+    @cells[slot].each_target(target => {
+      if @ledger.position(target) < start { @ledger.decrement(target) }
+    })
+
+    @cells[slot].clear()
+  }
+
+  @ledger.remove_from(start)
+  Report { checked, unreachable: checked - start }
+}
+
 fn Heap.free_dying(edit self) {
   while @ledger.next_dying() is some(slot) {
     @cells[slot].each_target(target => @ledger.decrement(target))
@@ -98,4 +125,10 @@ fn Cell.each_target(self, visit: fn(Slot)) {
 fn Cell.clear(edit self) {
   @value = none
   @version += 1
+}
+
+type Links<T: Object> { cells: [Cell<T>] }
+
+Links<T: Object> is Graph {
+  fn each_target(self, slot: Slot, visit: fn(Slot)) { @cells[slot].each_target(visit) }
 }

@@ -1,15 +1,20 @@
 // What the heap knows about each object, apart from its value: its count, and its place in one list
 // of all the slots.
 
+part search
+
 // The number of the place where an object is stored.
 pub type Slot = u32
+
+// The links among the objects.
+pub trait Graph { each_target(self, slot: Slot, visit: fn(Slot)) }
 
 type Header {
   count: u32,
   position: u32,  // Where this slot is in the ledger's order.
 
-  // The one word of scratch space, which is 0 when it's not in use. It links a dying object to the
-  // next one.
+  // The one word of scratch space, which is 0 when it's not in use. In a search, it counts the
+  // links that come from inside the group. In a dying object, it's the slot of the next one.
   scratch: u32 = 0,
 }
 
@@ -28,6 +33,8 @@ pub type Ledger {
 
 pub fn Ledger.new() -> Ledger { Ledger {} }
 pub fn Ledger.count(self, slot: Slot) -> u32 { @headers[slot].count }
+pub fn Ledger.position(self, slot: Slot) -> Size { @headers[slot].position }
+pub fn Ledger.slot_at(self, position: Int) -> Slot { @order[position] }
 
 // Returns the slot for a new object, whose count is 1.
 pub fn Ledger.add(edit self) -> Slot {
@@ -49,6 +56,9 @@ pub fn Ledger.remove(edit self, slot: Slot) {
   @size -= 1
   @swap(@headers[slot].position, @size)
 }
+
+// Makes all the slots from a position on vacant.
+pub fn Ledger.remove_from(edit self, start: Size) { @size = start }
 
 // Takes back the slot that `add` has just returned, and never offers it again.
 pub fn Ledger.retire_newest(edit self) {

@@ -24,3 +24,10 @@ pub fn add_chain(edit heap: Heap<Node>, size: Int) -> (Ref, Id) {
   for _ in 1..size { head = heap.insert(Node { links: [head] }) }
   (head, tail)
 }
+
+// Returns the only outside reference to a new ring.
+pub fn add_ring(edit heap: Heap<Node>, size: Int) -> Ref {
+  (head, tail) = add_chain(edit heap, size)
+  link(edit heap, tail, head.id)
+  head
+}
