@@ -6,7 +6,7 @@
 
 pub module
 
-import ./ledger { Graph, Ledger, Slot }
+import ./ledger { Graph, Ledger, Slot, Zone }
 
 // A slot that reaches this version is never used again, since starting over at 0 would make its old
 // ids find new objects.
@@ -32,6 +32,21 @@ pub trait Object: Owned {
 // The version counts the objects that have been freed from this slot.
 type Cell<T: Object> { version: u32, value: T? }
 
+// An object starts young. The survivors of a young collection become middle-aged, and those of any
+// other join the oldest.
+pub type Generation = young | middle | oldest
+
+table zone_of(generation: Generation) -> Zone {
+  :young  => :young
+  :middle => :middle
+  :oldest => :oldest
+}
+
+table zone_for_survivors(generation: Generation) -> Zone {
+  :young             => :middle
+  :middle or :oldest => :oldest
+}
+
 // What one collection did.
 pub data Report {
   checked: Size = 0,      // The objects in the group.
@@ -43,7 +58,7 @@ pub type Heap<T: Object> { cells: List<Cell<T>>, ledger: Ledger }
 pub fn Heap.new() -> Heap<T> { Heap { cells: [], ledger: Ledger.new() } }
 
 // Returns the number of objects that haven't been freed.
-pub fn Heap.size(self) -> Size { @ledger.size }
+pub fn Heap.size(self) -> Size { @ledger.size() }
 
 // Stores a new object, and returns the only reference to it.
 pub fn Heap.insert(edit self, take value: T) -> Ref {
@@ -92,21 +107,25 @@ pub fn Heap.release(edit self, take reference: Ref) {
   @free_dying()
 }
 
-// Frees the objects that no outside holder can reach.
-pub fn Heap.collect(edit self) -> Report {
-  checked = @ledger.size
-  start = @ledger.separate(Links { cells: @cells }, 0, checked)
-  for position in start..checked {
+// Takes a generation and the younger ones as a group, and frees the objects in it that no outside
+// holder can reach. A link from an older object counts as an outside holder.
+pub fn Heap.collect(edit self, generation: Generation = :oldest) -> Report {
+  start = @ledger.start(zone_of(generation))
+  end = @size()
+  boundary = @ledger.separate(Links { cells: @cells }, start, end)
+  @ledger.promote(zone_for_survivors(generation), boundary)
+  for position in boundary..end {
     slot = @ledger.slot_at(position)
     @cells[slot].each_target(target => {
-      if @ledger.position(target) < start { @ledger.decrement(target) }
+      if @ledger.position(target) < boundary { @ledger.decrement(target) }
     })
 
     @cells[slot].clear()
   }
 
-  @ledger.remove_from(start)
-  Report { checked, unreachable: checked - start }
+  @ledger.remove_young()
+  @free_dying()  // The garbage may have held the last reference to an older object.
+  Report { checked: end - start, unreachable: end - boundary }
 }
 
 fn Heap.free_dying(edit self) {

@@ -6,6 +6,12 @@ part search
 // The number of the place where an object is stored.
 pub type Slot = u32
 
+// The parts of the ledger's order, from first to last. Older objects come first, so a generation
+// and all the younger ones make one range, and moving a boundary promotes many objects at once.
+pub type Zone = oldest | middle | young
+
+const zone_count = Zone.all.size
+
 // The links among the objects.
 pub trait Graph { each_target(self, slot: Slot, visit: fn(Slot)) }
 
@@ -21,9 +27,9 @@ type Header {
 pub type Ledger {
   headers: List<Header> = [],
 
-  // The slots that are in use, followed by the vacant ones.
+  // The slots that are in use, zone by zone, followed by the vacant ones.
   order: List<Slot> = [],
-  pub readonly size: Size = 0,
+  ends: [Size; zone_count] = [0; zone_count],
 
   // A stack of the objects whose counts have reached zero. It's threaded through their headers, so
   // that freeing a long chain needs neither recursion nor memory.
@@ -36,9 +42,25 @@ pub fn Ledger.count(self, slot: Slot) -> u32 { @headers[slot].count }
 pub fn Ledger.position(self, slot: Slot) -> Size { @headers[slot].position }
 pub fn Ledger.slot_at(self, position: Int) -> Slot { @order[position] }
 
-// Returns the slot for a new object, whose count is 1.
+pub fn Ledger.size(self) -> Size { @end(:young) }
+pub fn Ledger.end(self, zone: Zone) -> Size { @ends[Int(zone)] }
+
+pub fn Ledger.start(self, zone: Zone) -> Size {
+  if zone is :oldest { 0 } else { @ends[Int(zone) - 1] }
+}
+
+// Makes a zone end where a collection's survivors do. If it's the oldest, none are left in the
+// middle one.
+pub fn Ledger.promote(edit self, zone: Zone, boundary: Size) {
+  require zone is :oldest | :middle, @start(zone) <= boundary <= @size()
+
+  @ends[Int(zone)] = boundary
+  @ends[Int(Zone.middle)] = boundary
+}
+
+// Returns the slot for a new, young object, whose count is 1.
 pub fn Ledger.add(edit self) -> Slot {
-  position = u32.of(@size) else panic("a heap holds at most 2^32 objects")
+  position = u32.of(@size()) else panic("a heap holds at most 2^32 objects")
   header = Header { count: 1, position }
   if position == @order.size {
     @order.push(u32(@headers.size))
@@ -47,23 +69,28 @@ pub fn Ledger.add(edit self) -> Slot {
 
   slot = @order[position]
   @headers[slot] = header
-  @size += 1
+  @ends[Int(Zone.young)] += 1
   slot
 }
 
-// Makes a slot vacant.
+// Makes a slot vacant. It crosses each later zone by changing places with that zone's last object.
 pub fn Ledger.remove(edit self, slot: Slot) {
-  @size -= 1
-  @swap(@headers[slot].position, @size)
+  var position = @position(slot)
+  for zone in 0..zone_count {
+    if position >= @ends[zone] { continue }
+    @ends[zone] -= 1
+    @swap(position, @ends[zone])
+    position = @ends[zone]
+  }
 }
 
-// Makes all the slots from a position on vacant.
-pub fn Ledger.remove_from(edit self, start: Size) { @size = start }
+// Makes all the young slots vacant.
+pub fn Ledger.remove_young(edit self) { @ends[Int(Zone.young)] = @start(:young) }
 
 // Takes back the slot that `add` has just returned, and never offers it again.
 pub fn Ledger.retire_newest(edit self) {
-  @size -= 1
-  @swap(@size, @order.size - 1)
+  @ends[Int(Zone.young)] -= 1
+  @swap(@size(), @order.size - 1)
   _ = @order.pop()
 }
 

@@ -9,7 +9,7 @@ part of ledger
 // start..end. Returns the position where the rest begin. No object may be dying, since that uses
 // its scratch word.
 pub fn Ledger.separate(edit self, graph: any Graph, start: Size, end: Size) -> Size {
-  require start <= end <= @size, @dying_size == 0
+  require start <= end <= @size(), @dying_size == 0
 
   @count_inside_links(graph, start, end)
   @gather_reachable(graph, start, end)
