@@ -25,8 +25,16 @@ pub unique type Ref { pub readonly id: Id }
 
 // What a heap needs from the type of its objects.
 pub trait Object: Owned {
+  // The state that cleanup calls share with the rest of the program, as the heap's `host` field.
+  type Host: Owned
+
   // Calls visit once with each Ref that this object holds.
   each_link(self, visit: fn(Ref))
+
+  // Runs before an object is freed, while it and all that it reaches are still whole. It runs at
+  // most once per object. It may use the heap freely, and if that makes the object reachable again,
+  // the object is spared. Calls never nest: whatever one releases is freed after it returns.
+  clean_up(edit heap: Heap<Self>, id: Id)
 }
 
 // The version counts the objects that have been freed from this slot.
@@ -51,11 +59,17 @@ table zone_for_survivors(generation: Generation) -> Zone {
 pub data Report {
   checked: Size = 0,      // The objects in the group.
   unreachable: Size = 0,  // Those of them that no outside holder reached.
+  revived: Size = 0,      // Those of the unreachable that cleanup calls made reachable again.
 }
 
-pub type Heap<T: Object> { cells: List<Cell<T>>, ledger: Ledger }
+pub type Heap<T: Object> {
+  pub host: T.Host,
+  cells: List<Cell<T>>,
+  ledger: Ledger,
+  is_cleaning: Bool = false,
+}
 
-pub fn Heap.new() -> Heap<T> { Heap { cells: [], ledger: Ledger.new() } }
+pub fn Heap.new(take host: T.Host) -> Heap<T> { Heap { host, cells: [], ledger: Ledger.new() } }
 
 // Returns the number of objects that haven't been freed.
 pub fn Heap.size(self) -> Size { @ledger.size() }
@@ -99,7 +113,8 @@ pub fn Heap.retain(edit self, id: Id) -> Ref {
   Ref { id }
 }
 
-// Gives up a reference. If it was the last, this frees the object and releases its links.
+// Gives up a reference. If it was the last, this cleans up the object, frees it and releases its
+// links.
 pub fn Heap.release(edit self, take reference: Ref) {
   require @has(reference.id)
 
@@ -107,33 +122,74 @@ pub fn Heap.release(edit self, take reference: Ref) {
   @free_dying()
 }
 
-// Takes a generation and the younger ones as a group, and frees the objects in it that no outside
-// holder can reach. A link from an older object counts as an outside holder.
+// Takes a generation and the younger ones as a group, and cleans up and frees the objects in it
+// that no outside holder can reach. A link from an older object counts as an outside holder. Inside
+// a cleanup call, this checks nothing.
 pub fn Heap.collect(edit self, generation: Generation = :oldest) -> Report {
+  if @is_cleaning { return Report {} }
+  survivors = zone_for_survivors(generation)
   start = @ledger.start(zone_of(generation))
   end = @size()
-  boundary = @ledger.separate(Links { cells: @cells }, start, end)
-  @ledger.promote(zone_for_survivors(generation), boundary)
-  for position in boundary..end {
-    slot = @ledger.slot_at(position)
-    @cells[slot].each_target(target => {
-      if @ledger.position(target) < boundary { @ledger.decrement(target) }
-    })
+  reachable = @promote_reachable(start, end, survivors)
 
-    @cells[slot].clear()
+  @ledger.condemn_rest()
+  while @ledger.next_condemned() is some(slot) {
+    @clean_up_once(slot)
+    @free_dying()
   }
 
-  @ledger.remove_young()
+  // A cleanup call may have moved a reference anywhere, so the garbage is searched again, as a
+  // group of its own.
+  revived = @promote_reachable(@ledger.start(:cleaned), @ledger.end(:cleaned), survivors)
+  @free_cleaned()
   @free_dying()  // The garbage may have held the last reference to an older object.
-  Report { checked: end - start, unreachable: end - boundary }
+  Report { checked: end - start, unreachable: end - start - reachable, revived }
+}
+
+// Moves the reachable objects of a group to an older zone, and returns how many there were.
+fn Heap.promote_reachable(edit self, start: Size, end: Size, zone: Zone) -> Size {
+  boundary = @ledger.separate(Links { cells: @cells }, start, end)
+  @ledger.promote(zone, boundary)
+  boundary - start
+}
+
+fn Heap.free_cleaned(edit self) {
+  start = @ledger.start(:cleaned)
+  end = @ledger.end(:cleaned)
+  for position in start..end {
+    edit cell = @cells[@ledger.slot_at(position)]
+    cell.each_target(target => {
+      if not start <= @ledger.position(target) < end { @ledger.decrement(target) }
+    })
+
+    cell.clear()
+  }
+
+  @ledger.remove_cleaned()
 }
 
 fn Heap.free_dying(edit self) {
+  if @is_cleaning { return }
   while @ledger.next_dying() is some(slot) {
-    @cells[slot].each_target(target => @ledger.decrement(target))
-    @cells[slot].clear()
+    // Another object's cleanup call may have retained this one by now, and so may its own.
+    if @ledger.count(slot) == 0 { @clean_up_once(slot) }
+    if @ledger.count(slot) > 0 {
+      @ledger.revive(slot)
+      continue
+    }
+
+    edit cell = @cells[slot]
+    cell.each_target(target => @ledger.decrement(target))
+    cell.clear()
     @ledger.remove(slot)
   }
+}
+
+fn Heap.clean_up_once(edit self, slot: Slot) {
+  if not @ledger.mark_cleaned(slot) { return }
+  @is_cleaning = true
+  T.clean_up(edit self, Id { slot, version: @cells[slot].version })
+  @is_cleaning = false
 }
 
 fn Cell.each_target(self, visit: fn(Slot)) {

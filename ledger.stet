@@ -8,7 +8,10 @@ pub type Slot = u32
 
 // The parts of the ledger's order, from first to last. Older objects come first, so a generation
 // and all the younger ones make one range, and moving a boundary promotes many objects at once.
-pub type Zone = oldest | middle | young
+//
+// Two zones are empty except during a collection. Its garbage is `condemned` at first, and becomes
+// `cleaned` one object at a time, as the cleanup calls are made.
+pub type Zone = oldest | middle | cleaned | condemned | young
 
 const zone_count = Zone.all.size
 
@@ -22,6 +25,10 @@ type Header {
   // The one word of scratch space, which is 0 when it's not in use. In a search, it counts the
   // links that come from inside the group. In a dying object, it's the slot of the next one.
   scratch: u32 = 0,
+
+  // A cleanup call can retain and release a dying object, which mustn't be stacked a second time.
+  is_dying: Bool = false,
+  is_cleaned: Bool = false,
 }
 
 pub type Ledger {
@@ -84,8 +91,38 @@ pub fn Ledger.remove(edit self, slot: Slot) {
   }
 }
 
-// Makes all the young slots vacant.
-pub fn Ledger.remove_young(edit self) { @ends[Int(Zone.young)] = @start(:young) }
+// Condemns every object that comes after those that have just been promoted.
+pub fn Ledger.condemn_rest(edit self) {
+  @ends[Int(Zone.cleaned)] = @end(:middle)
+  @ends[Int(Zone.condemned)] = @size()
+}
+
+// Moves one condemned object to the cleaned zone. A loop over positions could miss one, since the
+// order changes whenever an object is freed.
+pub fn Ledger.next_condemned(edit self) -> Slot? {
+  position = @start(:condemned)
+  if position == @end(:condemned) { return none }
+  @ends[Int(Zone.cleaned)] += 1
+  @order[position]
+}
+
+// Records that an object's cleanup call is being made. Returns false if it already has been.
+pub fn Ledger.mark_cleaned(edit self, slot: Slot) -> Bool {
+  not replace(edit @headers[slot].is_cleaned, true)
+}
+
+// Makes all the cleaned slots vacant. Any young objects, which cleanup calls made, fill the gap.
+pub fn Ledger.remove_cleaned(edit self) {
+  require @end(:cleaned) == @end(:condemned)
+
+  start = @start(:cleaned)
+  removed = @end(:cleaned) - start
+  for offset in 0..min(removed, @size() - @start(:young)) {
+    @swap(start + offset, @size() - 1 - offset)
+  }
+
+  for edit end in @ends[Int(Zone.cleaned)..] { end -= removed }
+}
 
 // Takes back the slot that `add` has just returned, and never offers it again.
 pub fn Ledger.retire_newest(edit self) {
@@ -107,12 +144,14 @@ pub fn Ledger.increment(edit self, slot: Slot) { @headers[slot].count += 1 }
 pub fn Ledger.decrement(edit self, slot: Slot) {
   edit header = @headers[slot]
   header.count -= 1
-  if header.count > 0 { return }
+  if header.count > 0 or header.is_dying { return }
+  header.is_dying = true
   header.scratch = @dying_top
   @dying_top = slot
   @dying_size += 1
 }
 
+// The caller has to pass the slot on to either `remove` or `revive`.
 pub fn Ledger.next_dying(edit self) -> Slot? {
   if @dying_size == 0 { return none }
   slot = @dying_top
@@ -120,3 +159,5 @@ pub fn Ledger.next_dying(edit self) -> Slot? {
   @dying_size -= 1
   slot
 }
+
+pub fn Ledger.revive(edit self, slot: Slot) { @headers[slot].is_dying = false }

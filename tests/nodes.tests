@@ -1,15 +1,73 @@
 // The objects that the tests use.
-import cycles { Heap, Id, Object, Ref }
+import cycles { Heap, Id, Object, Ref, Report }
 
-pub data Node { name: Text = "", links: List<Ref> = [] }
+// What a node's cleanup call does.
+pub type Action =
+  | keep(Id)
+  | release_kept
+  | retain_and_release(Id)
+  | keep_links
+  | release_links
+  | read_links
+  | adopt_new
+  | collect
+
+pub data Node { name: Text = "", links: List<Ref> = [], actions: List<Action> = [] }
+
+pub data Journal {
+  cleaned: List<Text> = [],
+  kept: List<Ref> = [],
+  names_read: List<Text> = [],
+  reports: List<Report> = [],
+}
 
 pub Node is Object {
+  Host = Journal
+
   fn each_link(self, visit: fn(Ref)) {
     for link in @links { visit(link) }
   }
+
+  fn clean_up(edit heap: Heap<Node>, id: Id) {
+    for action in copy heap.get(id).actions { perform(edit heap, id, action) }
+    name = copy heap.get(id).name
+    heap.host.cleaned.push(name)
+  }
 }
 
-pub fn new_heap() -> Heap<Node> { Heap.new() }
+fn perform(edit heap: Heap<Node>, id: Id, action: Action) {
+  match action {
+    :keep(target) => {
+      reference = heap.retain(target)
+      heap.host.kept.push(reference)
+    }
+    :release_kept => release_kept(edit heap)
+    :retain_and_release(target) => {
+      reference = heap.retain(target)
+      heap.release(reference)
+    }
+    :keep_links => while heap.get(id).links.pop() is some(target) { heap.host.kept.push(target) }
+    :release_links => while heap.get(id).links.pop() is some(target) { heap.release(target) }
+    :read_links => {
+      names: List<Text> = heap.get(id).links.map(target => heap.get(target.id).name)
+      heap.host.names_read.append(names)
+    }
+    :adopt_new => {
+      child = add(edit heap, "new")
+      heap.get(id).links.push(child)
+    }
+    :collect => {
+      report = heap.collect()
+      heap.host.reports.push(report)
+    }
+  }
+}
+
+pub fn release_kept(edit heap: Heap<Node>) {
+  while heap.host.kept.pop() is some(reference) { heap.release(reference) }
+}
+
+pub fn new_heap() -> Heap<Node> { Heap.new(Journal {}) }
 pub fn add(edit heap: Heap<Node>, name: Str = "") -> Ref { heap.insert(Node { name }) }
 
 pub fn link(edit heap: Heap<Node>, from: Id, to: Id) {
