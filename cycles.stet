@@ -7,6 +7,7 @@
 pub module
 
 import ./ledger { Graph, Ledger, Slot, Zone }
+import ./schedule as scheduling
 
 // A slot that reaches this version is never used again, since starting over at 0 would make its old
 // ids find new objects.
@@ -40,9 +41,11 @@ pub trait Object: Owned {
 // The version counts the objects that have been freed from this slot.
 type Cell<T: Object> { version: u32, value: T? }
 
-// An object starts young. The survivors of a young collection become middle-aged, and those of any
-// other join the oldest.
-pub type Generation = young | middle | oldest
+// The age of an object: young, middle or oldest.
+pub type Generation = scheduling.Generation
+
+// When a heap collects by itself.
+pub type Schedule = scheduling.Schedule
 
 table zone_of(generation: Generation) -> Zone {
   :young  => :young
@@ -64,18 +67,27 @@ pub data Report {
 
 pub type Heap<T: Object> {
   pub host: T.Host,
+  pub schedule: Schedule?,  // With none, the heap only collects when it's asked to.
   cells: List<Cell<T>>,
   ledger: Ledger,
+  history: scheduling.History,
   is_cleaning: Bool = false,
 }
 
-pub fn Heap.new(take host: T.Host) -> Heap<T> { Heap { host, cells: [], ledger: Ledger.new() } }
+pub fn Heap.new(take host: T.Host, schedule: Schedule? = Schedule {}) -> Heap<T> {
+  Heap { host, schedule, cells: [], ledger: Ledger.new(), history: scheduling.History.new() }
+}
 
 // Returns the number of objects that haven't been freed.
 pub fn Heap.size(self) -> Size { @ledger.size() }
 
-// Stores a new object, and returns the only reference to it.
+// Stores a new object, and returns the only reference to it. If a collection is due, that runs
+// first.
 pub fn Heap.insert(edit self, take value: T) -> Ref {
+  if @schedule is some(schedule) and @size() - @ledger.start(:young) >= schedule.young_limit {
+    _ = @collect(@history.next(schedule, @ledger.end(:oldest)))
+  }
+
   var slot = @ledger.add()
   while slot < @cells.size and @cells[slot].version == last_version {
     @ledger.retire_newest()
@@ -143,6 +155,7 @@ pub fn Heap.collect(edit self, generation: Generation = :oldest) -> Report {
   revived = @promote_reachable(@ledger.start(:cleaned), @ledger.end(:cleaned), survivors)
   @free_cleaned()
   @free_dying()  // The garbage may have held the last reference to an older object.
+  @history.record(generation, end - start, @ledger.end(:oldest))
   Report { checked: end - start, unreachable: end - start - reachable, revived }
 }
 

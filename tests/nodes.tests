@@ -1,5 +1,5 @@
 // The objects that the tests use.
-import cycles { Heap, Id, Object, Ref, Report }
+import cycles { Heap, Id, Object, Ref, Report, Schedule }
 
 // What a node's cleanup call does.
 pub type Action =
@@ -67,7 +67,7 @@ pub fn release_kept(edit heap: Heap<Node>) {
   while heap.host.kept.pop() is some(reference) { heap.release(reference) }
 }
 
-pub fn new_heap() -> Heap<Node> { Heap.new(Journal {}) }
+pub fn new_heap(schedule: Schedule? = none) -> Heap<Node> { Heap.new(Journal {}, schedule) }
 pub fn add(edit heap: Heap<Node>, name: Str = "") -> Ref { heap.insert(Node { name }) }
 
 pub fn link(edit heap: Heap<Node>, from: Id, to: Id) {

@@ -1,0 +1,45 @@
+import cycles { Schedule }
+import ./nodes { Node, add, add_chain, add_ring, new_heap }
+
+test "lost cycles don't pile up" {
+  var heap = new_heap(Schedule { young_limit: 10 })
+  for _ in 0..1000 {
+    ring = add_ring(edit heap, 1)
+    heap.release(ring)
+    expect heap.size() <= 10
+  }
+}
+
+test "old garbage is found in the end, even if nothing else grows old" {
+  var heap = new_heap(Schedule { young_limit: 10 })
+  old_ring = add_ring(edit heap, 200)
+  id = old_ring.id
+  _ = heap.collect()
+  heap.release(old_ring)
+  for made in 0..2000 {
+    if made < 1600 { expect heap.has(id) }
+    ring = add_ring(edit heap, 1)
+    heap.release(ring)
+  }
+
+  expect not heap.has(id)
+}
+
+test "the links of a value that's being inserted are outside holders" {
+  var heap = new_heap(Schedule { young_limit: 1, ratio: 1 })
+  (_, tail) = add_chain(edit heap, 100)
+  expect heap.has(tail) and heap.size() == 100 and heap.host.cleaned.is_empty()
+}
+
+test "an insert inside a cleanup call doesn't start a collection" {
+  var heap = new_heap()
+  ring = add_ring(edit heap, 2)
+  heap.release(ring)
+  parent = heap.insert(Node { name: "parent", actions: [:adopt_new] })
+  heap.schedule = Schedule { young_limit: 1 }
+  heap.release(parent)
+  expect heap.host.cleaned == ["parent", "new"] and heap.size() == 2
+
+  _ = add(edit heap)
+  expect heap.size() == 1
+}
