@@ -1,0 +1,155 @@
+// Compares the heap with a plain collector that's told its roots, and traces from them. The model
+// stores no counts, and shares no code with the package.
+import cycles { Generation, Heap, Id, Ref, Report }
+import random
+import ./nodes { Node, add, link, new_heap, release_kept }
+
+data ModelObject {
+  revives_itself: Bool,
+  links: List<Int> = [],
+  age: Int = 0,
+  is_alive: Bool = true,
+  is_cleaned: Bool = false,
+}
+
+// Objects are numbered in the order that they're made. `kept` has those that revived themselves.
+data Model { objects: List<ModelObject> = [], roots: List<Int> = [], kept: List<Int> = [] }
+
+fn Model.alive(self) -> List<Int> {
+  List.filled_by(@objects.size, number => number).filter(number => @objects[number].is_alive)
+}
+
+fn Model.references_from_outside(self, group: [Int]) -> List<Int> {
+  others = @alive().filter(number => not group.has(number))
+  @roots + @kept + others.flat_map(number => @objects[number].links)
+}
+
+fn Model.unreachable(self, group: [Int]) -> List<Int> {
+  var waiting = @references_from_outside(group), reached = Set<Int>()
+  while waiting.pop() is some(number) {
+    if reached.has(number) { continue }
+    reached.add(number)
+    waiting.extend(@objects[number].links)
+  }
+
+  group.filter(number => not reached.has(number))
+}
+
+fn Model.clean_up(edit self, number: Int) {
+  edit object = @objects[number]
+  if object.revives_itself and not object.is_cleaned { @kept.push(number) }
+  object.is_cleaned = true
+}
+
+fn Model.free_unreferenced(edit self) {
+  loop {
+    references = @references_from_outside([])
+    number = @alive().first_where(number => not references.has(number)) else return
+    if @objects[number].is_cleaned { @objects[number].is_alive = false } else { @clean_up(number) }
+  }
+}
+
+fn Model.collect(edit self, age: Int) -> Report {
+  group = @alive().filter(number => @objects[number].age <= age)
+  for number in group { @objects[number].age = min(age + 1, 2) }
+  garbage = @unreachable(group)
+  for number in garbage { @clean_up(number) }
+  dead = @unreachable(garbage)
+  for number in dead { @objects[number].is_alive = false }
+  Report { checked: group.size, unreachable: garbage.size, revived: garbage.size - dead.size }
+}
+
+// A step's numbers pick from the roots, or from the objects that are alive.
+type Step =
+  | insert(Bool)
+  | retain(u8)
+  | release(u8)
+  | link(u8, u8)
+  | unlink(u8)
+  | release_kept
+  | collect(Generation)
+
+data Pair { heap: Heap<Node>, roots: List<Ref> = [], ids: List<Id> = [], model: Model = Model {} }
+
+fn Pair.apply(edit self, step: Step) {
+  alive = @model.alive()
+  match step {
+    :insert(revives_itself) => {
+      root = add(edit @heap, "{@ids.size}")
+      if revives_itself { @heap.get(root.id).actions = [:keep(root.id)] }
+      @model.roots.push(@ids.size)
+      @model.objects.push(ModelObject { revives_itself })
+      @ids.push(root.id)
+      @roots.push(root)
+    }
+    :retain(pick) => if not alive.is_empty() {
+      number = alive[Int(pick) % alive.size]
+      @roots.push(@heap.retain(@ids[number]))
+      @model.roots.push(number)
+    }
+    :release(pick) => if not @roots.is_empty() {
+      index = Int(pick) % @roots.size
+      @heap.release(@roots.swap_remove(index))
+      _ = @model.roots.swap_remove(index)
+    }
+    :link(from_pick, to_pick) => if not alive.is_empty() {
+      from = alive[Int(from_pick) % alive.size]
+      to = alive[Int(to_pick) % alive.size]
+      link(edit @heap, @ids[from], @ids[to])
+      @model.objects[from].links.push(to)
+    }
+    :unlink(pick) => if not alive.is_empty() {
+      from = alive[Int(pick) % alive.size]
+      if @heap.get(@ids[from]).links.pop() is some(target) { @heap.release(target) }
+      _ = @model.objects[from].links.pop()
+    }
+    :release_kept => {
+      // The objects that this revives are kept for the next time.
+      for reference in take replace(edit @heap.host.kept, []) { @heap.release(reference) }
+      @model.kept = []
+    }
+    :collect(generation) => expect @heap.collect(generation) == @model.collect(Int(generation))
+  }
+
+  @model.free_unreferenced()
+}
+
+fn expect_agreement(steps: [Step]) {
+  var pair = Pair { heap: new_heap() }
+  for step in steps {
+    pair.apply(step)
+    expect pair.heap.size() == pair.model.alive().size
+    references = pair.model.references_from_outside([])
+    for number, object in pair.model.objects {
+      id = pair.ids[number]
+      name = "{number}"
+      expect pair.heap.has(id) == object.is_alive
+      expect pair.heap.host.cleaned.count(cleaned => cleaned == name) == Int(object.is_cleaned)
+      if object.is_alive {
+        expect pair.heap.count(id) == references.count(target => target == number)
+        expect pair.heap.get(id).name == name
+      }
+    }
+  }
+}
+
+test "the heap agrees with a collector that knows its roots" (steps: List<Step>) {
+  expect_agreement(steps)
+}
+
+// Generated lists are short, and seldom lose a cycle. These steps release as often as they insert.
+test "they agree over long runs that lose many cycles" (seed: u32) {
+  var rng = random.new(seed)
+  expect_agreement(List.filled_by(300, _ => {
+    pick = u8(rng.below(256))
+    match rng.below(20) {
+      0..=3 => Step.insert(rng.chance(0.3))
+      4..=8 => :release(pick)
+      9..=14 => :link(pick, u8(rng.below(256)))
+      15 => :unlink(pick)
+      16 => :retain(pick)
+      17 => :release_kept
+      else => :collect(Generation.all[rng.below(3)])
+    }
+  }))
+}
