@@ -6,6 +6,9 @@ part search
 // The number of the place where an object is stored.
 pub type Slot = u32
 
+// This leaves one u32 that's no slot's number, for the search to use as a mark.
+const max_slots = 0xffff_ffff
+
 // The parts of the ledger's order, from first to last. Older objects come first, so a generation
 // and all the younger ones make one range, and moving a boundary promotes many objects at once.
 //
@@ -67,9 +70,10 @@ pub fn Ledger.promote(edit self, zone: Zone, boundary: Size) {
 
 // Returns the slot for a new, young object, whose count is 1.
 pub fn Ledger.add(edit self) -> Slot {
-  position = u32.of(@size()) else panic("a heap holds at most 2^32 objects")
-  header = Header { count: 1, position }
+  position = @size()
+  header = Header { count: 1, position: u32(position) }
   if position == @order.size {
+    if @headers.size == max_slots { panic("the heap has no slots left") }
     @order.push(u32(@headers.size))
     @headers.push(header)
   }

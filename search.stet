@@ -1,9 +1,13 @@
 // Finds the objects in a group that no outside holder can reach.
 //
-// A group is a range of positions in the ledger's order. The search sorts that range in place, and
-// uses it as its queue too, so it needs no memory beyond each header's scratch word.
+// A group is a range of positions in the ledger's order. The search needs no memory beyond each
+// header's scratch word, which first counts the links from inside the group, and then holds either
+// a mark or a link in a stack. It never writes to a count, so there's nothing to restore.
 
 part of ledger
+
+// The mark of an object that the scan has gone past, and that nothing has reached so far.
+const passed_over: u32 = max_slots
 
 // Moves the objects that have an outside holder, and all that they reach, to the front of the group
 // start..end. Returns the position where the rest begin. No object may be dying, since that uses
@@ -12,7 +16,9 @@ pub fn Ledger.separate(edit self, graph: any Graph, start: Size, end: Size) -> S
   require start <= end <= @size(), @dying_size == 0
 
   @count_inside_links(graph, start, end)
-  @gather_reachable(graph, start, end)
+  unreachable = @mark_unreachable(graph, start, end)
+  if unreachable > 0 { @move_marked_to_back(start, end) }
+  end - unreachable
 }
 
 fn Ledger.count_inside_links(edit self, graph: any Graph, start: Size, end: Size) {
@@ -24,41 +30,52 @@ fn Ledger.count_inside_links(edit self, graph: any Graph, start: Size, end: Size
   }
 }
 
-// Scans the group once, and leaves each scratch word at 0. The group is in four parts meanwhile:
-//
-//   start..traced    reachable, and their links have been followed
-//   traced..reached  reachable, and waiting to have their links followed
-//   reached..=scan   passed over, since nothing has reached them so far
-//   after scan       not scanned yet
-fn Ledger.gather_reachable(edit self, graph: any Graph, start: Size, end: Size) -> Size {
-  var traced = start, reached = start
+// Leaves the scratch word of each unreachable object as `passed_over`, and the others as 0. Returns
+// the number that are unreachable.
+fn Ledger.mark_unreachable(edit self, graph: any Graph, start: Size, end: Size) -> Size {
+  var unreachable = 0
   for scan in start..end {
-    if @headers[@order[scan]].take_remainder() == 0 { continue }
-    @swap(reached, scan)
-    reached += 1
+    var top = @order[scan]
+    if @headers[top].remainder() == 0 {
+      @headers[top].scratch = passed_over
+      unreachable += 1
+      continue
+    }
 
-    while traced < reached {
-      slot = @order[traced]
-      traced += 1
+    // The stack has the objects whose links are still to be followed.
+    var stack_size = 1
+    while stack_size > 0 {
+      slot = top
+      top = replace(edit @headers[slot].scratch, 0)
+      stack_size -= 1
       graph.each_target(slot, target => {
-        position = @headers[target].position
-        if scan < position < end {
-          // This makes it look held from outside when the scan gets there.
-          @headers[target].scratch = 0
-        } else if reached <= position <= scan {
-          @swap(reached, position)
-          reached += 1
+        edit header = @headers[target]
+        if header.position > scan {
+          header.scratch = 0  // It will look held from outside when the scan gets there.
+        } else if header.scratch == passed_over {
+          header.scratch = replace(edit top, target)
+          stack_size += 1
+          unreachable -= 1
         }
       })
     }
   }
 
-  reached
+  unreachable
 }
 
-// Returns what's left of the count without the links from inside the group, and forgets those.
-fn Header.take_remainder(edit self) -> u32 {
-  inside_links = replace(edit @scratch, 0)
-  @count.checked_sub(inside_links)
-    else panic("each_link visited a Ref twice, or one from another heap")
+// The survivors keep their order, which is mostly their order in memory. Sorting them by when they
+// were reached would save this pass, but made later collections several times slower.
+fn Ledger.move_marked_to_back(edit self, start: Size, end: Size) {
+  var boundary = start
+  for position in start..end {
+    if replace(edit @headers[@order[position]].scratch, 0) == passed_over { continue }
+    @swap(boundary, position)
+    boundary += 1
+  }
+}
+
+// Returns what's left of the count without the links from inside the group.
+fn Header.remainder(self) -> u32 {
+  @count.checked_sub(@scratch) else panic("each_link visited a Ref twice, or one from another heap")
 }
