@@ -131,7 +131,7 @@ pub fn Heap.release(edit self, take reference: Ref) {
   require @has(reference.id)
 
   @ledger.decrement(reference.id.slot)
-  @free_dying()
+  @free_any_dying()
 }
 
 // Takes a generation and the younger ones as a group, and cleans up and frees the objects in it
@@ -147,14 +147,14 @@ pub fn Heap.collect(edit self, generation: Generation = :oldest) -> Report {
   @ledger.condemn_rest()
   while @ledger.next_condemned() is some(slot) {
     @clean_up_once(slot)
-    @free_dying()
+    @free_any_dying()
   }
 
   // A cleanup call may have moved a reference anywhere, so the garbage is searched again, as a
   // group of its own.
   revived = @promote_reachable(@ledger.start(:cleaned), @ledger.end(:cleaned), survivors)
   @free_cleaned()
-  @free_dying()  // The garbage may have held the last reference to an older object.
+  @free_any_dying()  // The garbage may have held the last reference to an older object.
   @history.record(generation, end - start, @ledger.end(:oldest))
   Report { checked: end - start, unreachable: end - start - reachable, revived }
 }
@@ -181,8 +181,13 @@ fn Heap.free_cleaned(edit self) {
   @ledger.remove_cleaned()
 }
 
+// Usually nothing is dying, and this saves a call. Inside a cleanup call, the work is left to
+// whoever made that call.
+inline fn Heap.free_any_dying(edit self) {
+  if @ledger.has_dying() and not @is_cleaning { @free_dying() }
+}
+
 fn Heap.free_dying(edit self) {
-  if @is_cleaning { return }
   while @ledger.next_dying() is some(slot) {
     // Another object's cleanup call may have retained this one by now, and so may its own.
     if @ledger.count(slot) == 0 { @clean_up_once(slot) }

@@ -155,6 +155,8 @@ pub fn Ledger.decrement(edit self, slot: Slot) {
   @dying_size += 1
 }
 
+pub fn Ledger.has_dying(self) -> Bool { @dying_size > 0 }
+
 // The caller has to pass the slot on to either `remove` or `revive`.
 pub fn Ledger.next_dying(edit self) -> Slot? {
   if @dying_size == 0 { return none }
