@@ -1,0 +1,47 @@
+import cycles { Heap, Id, Object, Ref }
+import sim
+import tasks
+import ./nodes { add, new_heap }
+
+type Use = get | count | retain
+
+test "using a freed object's id panics, even once its slot is reused" {
+  sim.allow_panics(1)
+  how = each(Use.all)
+  expect tasks.isolated(() => {
+    var heap = new_heap()
+    first = add(edit heap)
+    stale = first.id
+    heap.release(first)
+    _ = add(edit heap)
+    match how {
+      :get => heap.get(stale).name = "changed"
+      :count => _ = heap.count(stale)
+      :retain => _ = heap.retain(stale)
+    }
+  }) fails tasks.StopReport { .. }
+}
+
+data VisitsTwice { link: Ref? = none }
+
+VisitsTwice is Object {
+  Host = Int
+
+  fn each_link(self, visit: fn(Ref)) {
+    link = @link else return
+    visit(link)
+    visit(link)
+  }
+
+  fn clean_up(edit _heap: Heap<VisitsTwice>, _id: Id) {}
+}
+
+test "a collection panics if it's shown more links than there are references" {
+  sim.allow_panics(1)
+  expect tasks.isolated(() => {
+    var heap = Heap<VisitsTwice>.new(0)
+    child = heap.insert(VisitsTwice {})
+    _ = heap.insert(VisitsTwice { link: child })
+    _ = heap.collect()
+  }) fails tasks.StopReport { .. }
+}
