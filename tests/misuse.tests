@@ -19,7 +19,7 @@ test "using a freed object's id panics, even once its slot is reused" {
       :count => _ = heap.count(stale)
       :retain => _ = heap.retain(stale)
     }
-  }) fails tasks.StopReport { .. }
+  }) fails tasks.StopReport { reason: :panic, .. }
 }
 
 data VisitsTwice { link: Ref? = none }
@@ -43,5 +43,5 @@ test "a collection panics if it's shown more links than there are references" {
     child = heap.insert(VisitsTwice {})
     _ = heap.insert(VisitsTwice { link: child })
     _ = heap.collect()
-  }) fails tasks.StopReport { .. }
+  }) fails tasks.StopReport { reason: :panic, .. }
 }
