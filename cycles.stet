@@ -29,7 +29,8 @@ pub trait Object: Owned {
   // The state that cleanup calls share with the rest of the program, as the heap's `host` field.
   type Host: Owned
 
-  // Calls visit once with each Ref that this object holds.
+  // Calls visit once with each Ref that this object owns. A Ref that's left out counts as an
+  // outside holder. One that's visited twice can get an object freed too soon.
   each_link(self, visit: fn(Ref))
 
   // Runs before an object is freed, while it and all that it reaches are still whole. It runs at
@@ -82,7 +83,7 @@ pub fn Heap.new(take host: T.Host, schedule: Schedule? = Schedule {}) -> Heap<T>
 pub fn Heap.size(self) -> Size { @ledger.size() }
 
 // Stores a new object, and returns the only reference to it. If a collection is due, that runs
-// first.
+// first, and may make cleanup calls.
 pub fn Heap.insert(edit self, take value: T) -> Ref {
   if @schedule is some(schedule) and @size() - @ledger.start(:young) >= schedule.young_limit {
     _ = @collect(@history.next(schedule, @ledger.end(:oldest)))

@@ -46,6 +46,13 @@ pub type Ledger {
   dying_top: Slot = 0,
   dying_size: Size = 0,
 }
+  // Promoting and removing objects change no count.
+  claim every pub method except [add, increment, decrement, separate] {
+    same_counts(old @headers, @headers)
+  }
+
+  // Only reusing a slot forgets that its cleanup call was made.
+  claim every pub method except [add, separate] { stays_cleaned(old @headers, @headers) }
 
 pub fn Ledger.new() -> Ledger { Ledger {} }
 pub fn Ledger.count(self, slot: Slot) -> u32 { @headers[slot].count }
@@ -70,6 +77,9 @@ pub fn Ledger.promote(edit self, zone: Zone, boundary: Size) {
 
 // Returns the slot for a new, young object, whose count is 1.
 pub fn Ledger.add(edit self) -> Slot {
+  claim @count(result) == 1 and not @headers[result].is_cleaned
+  claim others_are_unchanged(old @headers, @headers, result)
+
   position = @size()
   header = Header { count: 1, position: u32(position) }
   if position == @order.size {
@@ -112,6 +122,8 @@ pub fn Ledger.next_condemned(edit self) -> Slot? {
 
 // Records that an object's cleanup call is being made. Returns false if it already has been.
 pub fn Ledger.mark_cleaned(edit self, slot: Slot) -> Bool {
+  claim result != (old @headers)[slot].is_cleaned and @headers[slot].is_cleaned
+
   not replace(edit @headers[slot].is_cleaned, true)
 }
 
@@ -142,10 +154,18 @@ fn Ledger.swap(edit self, first: Int, second: Int) {
   @headers[@order[second]].position = u32(second)
 }
 
-pub fn Ledger.increment(edit self, slot: Slot) { @headers[slot].count += 1 }
+pub fn Ledger.increment(edit self, slot: Slot) {
+  claim @count(slot) == (old self).count(slot) + 1
+  claim others_are_unchanged(old @headers, @headers, slot)
+
+  @headers[slot].count += 1
+}
 
 // Lowers a count. If that leaves it at zero, `next_dying` will return the slot.
 pub fn Ledger.decrement(edit self, slot: Slot) {
+  claim @count(slot) == (old self).count(slot) - 1
+  claim others_are_unchanged(old @headers, @headers, slot)
+
   edit header = @headers[slot]
   header.count -= 1
   if header.count > 0 or header.is_dying { return }
@@ -167,3 +187,18 @@ pub fn Ledger.next_dying(edit self) -> Slot? {
 }
 
 pub fn Ledger.revive(edit self, slot: Slot) { @headers[slot].is_dying = false }
+
+spec fn same_counts(before: [Header], after: [Header]) -> Bool {
+  after.size == before.size and every slot, header in before { after[slot].count == header.count }
+}
+
+spec fn stays_cleaned(before: [Header], after: [Header]) -> Bool {
+  after.size == before.size and every slot, header in before {
+    if header.is_cleaned { after[slot].is_cleaned }
+  }
+}
+
+spec fn others_are_unchanged(before: [Header], after: [Header], changed: Slot) -> Bool {
+  after.size >= before.size
+    and every slot, header in before { slot == changed or after[slot] == header }
+}

@@ -15,6 +15,9 @@ const passed_over: u32 = max_slots
 pub fn Ledger.separate(edit self, graph: any Graph, start: Size, end: Size) -> Size {
   require start <= end <= @size(), @dying_size == 0
 
+  // These are only tested, since a proof would have to see through the user's each_link.
+  tested claim same_counts(old @headers, @headers) and stays_cleaned(old @headers, @headers)
+
   @count_inside_links(graph, start, end)
   unreachable = @mark_unreachable(graph, start, end)
   if unreachable > 0 { @move_marked_to_back(start, end) }
