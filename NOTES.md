@@ -10,10 +10,29 @@
   reference and when to give one up.
 
 ## Rules that must always hold
-1. An object that I hold from outside is never freed or cleaned up, and nor is anything it reaches.
+1. An object that I hold from outside survives, along with everything it reaches. Only an object
+   that has been unreachable gets a cleanup call.
 2. Whatever no holder can reach gets its cleanup call and is freed.
 3. Every surviving count is exactly the number of references to its object.
 4. No object's cleanup call runs twice.
 5. If a cleanup call makes an object reachable again, it and everything it reaches are spared.
 6. Young objects are checked most often.
 7. A collection needs one word of scratch space per object, whatever shape the links have.
+
+## Other rules
+- Cleanup calls come in no promised order, and can't fail. In each, the object and all that it
+  reaches are still there, though some may have had their own calls.
+- Cleanup calls never nest. What one releases is freed after it returns, and a collection that it
+  asks for checks nothing.
+- An Id finds its object until that's freed, even if it's unreachable or has been cleaned up.
+  Retaining it then revives it.
+- A revived object is freed without another call when it's lost again.
+- An object that a cleanup call makes is young, and counts as an outside holder for that collection.
+  So garbage that it links to is spared until a later one.
+- A young collection's survivors move to the middle generation, and any other's to the oldest.
+  Revived objects move with them.
+- A report counts only the group. It leaves out older objects that were freed because the garbage
+  held their last references.
+- Only an insert starts a collection by itself, and young objects that have been freed don't count
+  toward it.
+- Dropping a heap makes no cleanup calls. To have them, release your references and collect first.
