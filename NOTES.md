@@ -34,5 +34,5 @@
 - A report counts only the group. It leaves out older objects that were freed because the garbage
   held their last references.
 - Only an insert starts a collection by itself, and young objects that have been freed don't count
-  toward it.
+  toward it. A collection that you ask for counts in the schedule like any other.
 - Dropping a heap makes no cleanup calls. To have them, release your references and collect first.

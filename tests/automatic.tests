@@ -1,5 +1,41 @@
-import cycles { Schedule }
-import ./nodes { Node, add, add_chain, add_ring, new_heap }
+import cycles { Heap, Id, Schedule }
+import ./nodes { Journal, Node, add, add_chain, add_ring, new_heap }
+
+// Loses one-object rings until the object is freed, and returns how many were inserted.
+fn inserts_until_freed(edit heap: Heap<Node>, id: Id) -> Int {
+  var inserts = 0
+  while heap.has(id) {
+    ring = add_ring(edit heap, 1)
+    heap.release(ring)
+    inserts += 1
+  }
+
+  inserts
+}
+
+test "by default, the young are collected at 1,000 objects, and the ratio is ten" {
+  var heap = Heap<Node>.new(Journal {})
+  expect heap.schedule == Schedule { young_limit: 1000, ratio: 10 }
+  ring = add_ring(edit heap, 1)
+  id = ring.id
+  _ = heap.collect(:young)
+  heap.release(ring)
+
+  // Nine more young collections make ten, and the next is of the middle generation.
+  expect inserts_until_freed(edit heap, id) == 10 * 1000 + 1
+}
+
+test "young objects don't count as growth of the oldest generation" {
+  var heap = new_heap()
+  ring = add_ring(edit heap, 100)
+  id = ring.id
+  _ = heap.collect()
+  heap.release(ring)
+
+  // The heap doubles before each collection, but a full one waits until 800 have been checked.
+  heap.schedule = Schedule { young_limit: 100, ratio: 1 }
+  expect inserts_until_freed(edit heap, id) == 10 * 100 + 1
+}
 
 test "lost cycles don't pile up" {
   var heap = new_heap(Schedule { young_limit: 10 })

@@ -1,6 +1,6 @@
 // Compares the heap with a plain collector that's told its roots, and traces from them. The model
 // stores no counts, and shares no code with the package.
-import cycles { Generation, Heap, Id, Ref, Report }
+import cycles { Generation, Heap, Id, Ref, Report, Schedule }
 import random
 import ./nodes { Node, add, link, new_heap, release_kept }
 
@@ -13,7 +13,15 @@ data ModelObject {
 }
 
 // Objects are numbered in the order that they're made. `kept` has those that revived themselves.
-data Model { objects: List<ModelObject> = [], roots: List<Int> = [], kept: List<Int> = [] }
+data Model {
+  objects: List<ModelObject> = [],
+  roots: List<Int> = [],
+  kept: List<Int> = [],
+  runs_since_full: List<Run> = [],
+  oldest_after_full: Int = 0,
+}
+
+data Run { age: Int, checked: Int }
 
 fn Model.alive(self) -> List<Int> {
   List.filled_by(@objects.size, number => number).filter(number => @objects[number].is_alive)
@@ -56,7 +64,30 @@ fn Model.collect(edit self, age: Int) -> Report {
   for number in garbage { @clean_up(number) }
   dead = @unreachable(garbage)
   for number in dead { @objects[number].is_alive = false }
+  @free_unreferenced()
+  if age == 2 {
+    @runs_since_full = []
+    @oldest_after_full = @number_of_age(2)
+  } else {
+    @runs_since_full.push(Run { age, checked: group.size })
+  }
+
   Report { checked: group.size, unreachable: garbage.size, revived: garbage.size - dead.size }
+}
+
+fn Model.number_of_age(self, age: Int) -> Int {
+  @objects.count(object => object.is_alive and object.age == age)
+}
+
+// Follows "When it collects" in README.md.
+fn Model.collect_if_due(edit self, schedule: Schedule) {
+  if @number_of_age(0) < schedule.young_limit { return }
+  runs = @runs_since_full
+  young_runs = runs.size - 1 - (runs.find_last_where(run => run.age == 1) else -1)
+  oldest = @number_of_age(2)
+  is_full_due = runs.count(run => run.age == 1) >= schedule.ratio
+    and (oldest >= @oldest_after_full * 3 / 2 or runs.sum(run => run.checked) >= 8 * oldest)
+  _ = @collect(if young_runs < schedule.ratio { 0 } else if is_full_due { 2 } else { 1 })
 }
 
 // A step's numbers pick from the roots, or from the objects that are alive.
@@ -75,6 +106,7 @@ fn Pair.apply(edit self, step: Step) {
   alive = @model.alive()
   match step {
     :insert(revives_itself) => {
+      if @heap.schedule is some(schedule) { @model.collect_if_due(schedule) }
       root = add(edit @heap, "{@ids.size}")
       if revives_itself { @heap.get(root.id).actions = [:keep(root.id)] }
       @model.roots.push(@ids.size)
@@ -114,8 +146,8 @@ fn Pair.apply(edit self, step: Step) {
   @model.free_unreferenced()
 }
 
-fn expect_agreement(steps: [Step]) {
-  var pair = Pair { heap: new_heap() }
+fn expect_agreement(steps: [Step], schedule: Schedule? = none) {
+  var pair = Pair { heap: new_heap(schedule) }
   for step in steps {
     pair.apply(step)
     expect pair.heap.size() == pair.model.alive().size
@@ -138,9 +170,8 @@ test "the heap agrees with a collector that knows its roots" (steps: List<Step>)
 }
 
 // Generated lists are short, and seldom lose a cycle. These steps release as often as they insert.
-test "they agree over long runs that lose many cycles" (seed: u32) {
-  var rng = random.new(seed)
-  expect_agreement(List.filled_by(300, _ => {
+fn long_run(edit rng: random.Rng) -> List<Step> {
+  List.filled_by(300, _ => {
     pick = u8(rng.below(256))
     match rng.below(20) {
       0..=3 => Step.insert(rng.chance(0.3))
@@ -151,5 +182,20 @@ test "they agree over long runs that lose many cycles" (seed: u32) {
       17 => :release_kept
       else => :collect(Generation.all[rng.below(3)])
     }
-  }))
+  })
+}
+
+test "they agree over long runs that lose many cycles" (seed: u32) {
+  var rng = random.new(seed)
+  expect_agreement(long_run(edit rng))
+}
+
+test "they agree on when to collect, and on which generation" (seed: u32) {
+  var rng = random.new(seed)
+  schedule = Schedule { young_limit: 1 + rng.below(3), ratio: 1 + rng.below(2) }
+  var steps = long_run(edit rng)
+
+  // Frequent requests would leave the schedule nothing to do.
+  steps.retain(step => step is not :collect(_) or rng.chance(0.1))
+  expect_agreement(steps, schedule)
 }
