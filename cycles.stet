@@ -102,13 +102,16 @@ pub fn Heap.insert(edit self, take value: T) -> Ref {
 }
 
 // Says whether an object is still there. The other calls that take an Id panic if it isn't.
-pub fn Heap.has(self, id: Id) -> Bool { @cells.get(id.slot)?.version == id.version }
+pub fn Heap.has(self, id: Id) -> Bool {
+  // A vacant slot's version is one that only another heap's id can have.
+  @cells.get(id.slot) is some(cell) and cell.version == id.version and cell.value is not none
+}
 
 // Returns the object itself, which can be changed in place.
 pub fn Heap.get(self, id: Id) -> edit T {
   require @has(id)
 
-  @cells[id.slot].value else panic("the id is from another heap")
+  @cells[id.slot].value else never
 }
 
 // Returns the number of references to an object, from inside the heap and out.

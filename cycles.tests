@@ -1,5 +1,5 @@
 // These tests look inside the heap. Those in tests/ see only what a user does.
-import ./tests/nodes { add, new_heap }
+import ./tests/nodes { add, add_ring, new_heap }
 
 test "a freed object isn't mistaken for the one that takes its slot" {
   var heap = new_heap()
@@ -23,4 +23,12 @@ test "a slot is retired before its version can wrap around" {
   heap.release(last)
   next = add(edit heap)
   expect next.id.slot == 1 and heap.size() == 1 and not heap.has(stale)
+}
+
+test "a collection drops the values that it frees" {
+  var heap = new_heap()
+  ring = add_ring(edit heap, 3)
+  heap.release(ring)
+  _ = heap.collect()
+  expect heap.cells.size == 3 and heap.cells.all(cell => cell.value is none)
 }

@@ -22,6 +22,28 @@ test "using a freed object's id panics, even once its slot is reused" {
   }) fails tasks.StopReport { reason: :panic, .. }
 }
 
+test "releasing another heap's Ref panics, if its id names nothing here" {
+  sim.allow_panics(1)
+  expect tasks.isolated(() => {
+    var heap = new_heap(), other = new_heap()
+    first = add(edit heap)
+    heap.release(first)
+    _ = add(edit heap)  // This has the same slot as the stranger, at a later version.
+    stranger = add(edit other)
+    heap.release(stranger)
+  }) fails tasks.StopReport { reason: :panic, .. }
+}
+
+test "another heap's id doesn't find a vacant slot" {
+  var heap = new_heap(), other = new_heap()
+  first = add(edit heap)
+  heap.release(first)
+  second = add(edit other)
+  other.release(second)
+  stranger = add(edit other)
+  expect not heap.has(stranger.id)
+}
+
 data VisitsTwice { link: Ref? = none }
 
 VisitsTwice is Object {
