@@ -85,6 +85,8 @@ pub fn Heap.size(self) -> Size { @ledger.size() }
 // Stores a new object, and returns the only reference to it. If a collection is due, that runs
 // first, and may make cleanup calls.
 pub fn Heap.insert(edit self, take value: T) -> Ref {
+  claim @has(result.id) and @count(result.id) == 1
+
   if @schedule is some(schedule) and @size() - @ledger.start(:young) >= schedule.young_limit {
     _ = @collect(@history.next(schedule, @ledger.end(:oldest)))
   }
@@ -124,6 +126,7 @@ pub fn Heap.count(self, id: Id) -> Size {
 // Returns one more reference to an object.
 pub fn Heap.retain(edit self, id: Id) -> Ref {
   require @has(id)
+  claim result.id == id and @count(id) == (old self).count(id) + 1
 
   @ledger.increment(id.slot)
   Ref { id }
@@ -133,6 +136,9 @@ pub fn Heap.retain(edit self, id: Id) -> Ref {
 // links.
 pub fn Heap.release(edit self, take reference: Ref) {
   require @has(reference.id)
+  claim if (old self).count(reference.id) > 1 and not (old @ledger).has_dying() {
+    @count(reference.id) == (old self).count(reference.id) - 1
+  }
 
   @ledger.decrement(reference.id.slot)
   @free_any_dying()
@@ -142,6 +148,8 @@ pub fn Heap.release(edit self, take reference: Ref) {
 // that no outside holder can reach. A link from an older object counts as an outside holder. Inside
 // a cleanup call, this checks nothing.
 pub fn Heap.collect(edit self, generation: Generation = :oldest) -> Report {
+  claim result.unreachable <= result.checked
+
   if @is_cleaning { return Report {} }
   survivors = zone_for_survivors(generation)
   start = @ledger.start(zone_of(generation))

@@ -1,13 +1,16 @@
 // What the heap knows about each object, apart from its value: its count, and its place in one list
 // of all the slots.
 
-part search
+part ledger_terms, search
 
 // The number of the place where an object is stored.
 pub type Slot = u32
 
 // This leaves one u32 that's no slot's number, for the search to use as a mark.
 const max_slots = 0xffff_ffff
+
+// The position of a slot that has left the order for good.
+const retired: u32 = max_slots
 
 // The parts of the ledger's order, from first to last. Older objects come first, so a generation
 // and all the younger ones make one range, and moving a boundary promotes many objects at once.
@@ -46,6 +49,11 @@ pub type Ledger {
   dying_top: Slot = 0,
   dying_size: Size = 0,
 }
+  // The zones follow each other.
+  claim @end(:oldest) <= @end(:middle) <= @end(:cleaned) <= @end(:condemned) <= @end(:young)
+  claim @end(:young) <= @order.size <= @headers.size <= max_slots
+  claim positions_agree(@order, @headers)
+
   // Promoting and removing objects change no count.
   claim every pub method except [add, increment, decrement, separate] {
     same_counts(old @headers, @headers)
@@ -73,12 +81,18 @@ pub fn Ledger.promote(edit self, zone: Zone, boundary: Size) {
 
   @ends[Int(zone)] = boundary
   @ends[Int(Zone.middle)] = boundary
+  @ends[Int(Zone.cleaned)] = max(@ends[Int(Zone.cleaned)], boundary)
+  @ends[Int(Zone.condemned)] = max(@ends[Int(Zone.condemned)], boundary)
 }
 
 // Returns the slot for a new, young object, whose count is 1.
 pub fn Ledger.add(edit self) -> Slot {
   claim @count(result) == 1 and not @headers[result].is_cleaned
   claim others_are_unchanged(old @headers, @headers, result)
+  claim (old self).entry(result) is none and @zone(result) == :young
+  claim @keeps_others(old self, result)
+  claim @slot_at(@size() - 1) == result
+  claim @capacity() == max((old self).capacity(), result + 1) and result <= (old self).capacity()
 
   position = @size()
   header = Header { count: 1, position: u32(position) }
@@ -96,11 +110,23 @@ pub fn Ledger.add(edit self) -> Slot {
 
 // Makes a slot vacant. It crosses each later zone by changing places with that zone's last object.
 pub fn Ledger.remove(edit self, slot: Slot) {
+  claim @entry(slot) is none and @keeps_others(old self, slot)
+
   var position = @position(slot)
   for zone in 0..zone_count {
+    invariant positions_agree(@order, @headers) and only_moved(old @headers, @headers)
+    invariant @order.size == old @order.size and @headers[slot].position == position
+    invariant @ends[0] <= @ends[1] <= @ends[2] <= @ends[3] <= @ends[4] <= @order.size
+    invariant zone == 0 or position >= @ends[zone - 1]
+    invariant every other in 0..@headers.size {
+      other == slot
+        or zone_at(@ends, @headers[other].position)
+          == zone_at(old @ends, (old @headers)[other].position)
+    }
+
     if position >= @ends[zone] { continue }
     @ends[zone] -= 1
-    @swap(position, @ends[zone])
+    swap_places(edit @order, edit @headers, position, @ends[zone])
     position = @ends[zone]
   }
 }
@@ -114,6 +140,14 @@ pub fn Ledger.condemn_rest(edit self) {
 // Moves one condemned object to the cleaned zone. A loop over positions could miss one, since the
 // order changes whenever an object is freed.
 pub fn Ledger.next_condemned(edit self) -> Slot? {
+  claim if result is some(slot) {
+    (old self).zone(slot) == :condemned
+      and @zone(slot) == :cleaned
+      and @keeps_others(old self, slot)
+  } else {
+    identical(self, old self) and every slot: Slot { @zone(slot) != :condemned }
+  }
+
   position = @start(:condemned)
   if position == @end(:condemned) { return none }
   @ends[Int(Zone.cleaned)] += 1
@@ -123,6 +157,8 @@ pub fn Ledger.next_condemned(edit self) -> Slot? {
 // Records that an object's cleanup call is being made. Returns false if it already has been.
 pub fn Ledger.mark_cleaned(edit self, slot: Slot) -> Bool {
   claim result != (old @headers)[slot].is_cleaned and @headers[slot].is_cleaned
+  claim others_are_unchanged(old @headers, @headers, slot)
+  claim @zone(slot) == (old self).zone(slot) and @keeps_others(old self, slot)
 
   not replace(edit @headers[slot].is_cleaned, true)
 }
@@ -130,33 +166,55 @@ pub fn Ledger.mark_cleaned(edit self, slot: Slot) -> Bool {
 // Makes all the cleaned slots vacant. Any young objects, which cleanup calls made, fill the gap.
 pub fn Ledger.remove_cleaned(edit self) {
   require @end(:cleaned) == @end(:condemned)
-
-  start = @start(:cleaned)
-  removed = @end(:cleaned) - start
-  for offset in 0..min(removed, @size() - @start(:young)) {
-    @swap(start + offset, @size() - 1 - offset)
+  claim every slot: Slot {
+    @entry(slot) == if (old self).zone(slot) == :cleaned { none } else { (old self).entry(slot) }
   }
 
-  for edit end in @ends[Int(Zone.cleaned)..] { end -= removed }
+  start = @start(:cleaned)
+  end = @end(:cleaned)
+  size = @size()
+  for offset in 0..min(end - start, size - end) {
+    invariant positions_agree(@order, @headers) and only_moved(old @headers, @headers)
+    invariant @order.size == old @order.size
+    invariant every slot, header in old @headers {
+      was = header.position
+      is_swapped = start <= was < start + offset or size - offset <= was < size
+      @headers[slot].position == if is_swapped { start + size - 1 - was } else { was }
+    }
+
+    swap_places(edit @order, edit @headers, start + offset, size - 1 - offset)
+  }
+
+  @ends[Int(Zone.cleaned)] = start
+  @ends[Int(Zone.condemned)] = start
+  @ends[Int(Zone.young)] = start + size - end
 }
 
 // Takes back the slot that `add` has just returned, and never offers it again.
 pub fn Ledger.retire_newest(edit self) {
+  require @start(:young) < @size()
+  spec newest = (old self).slot_at((old self).size() - 1)
+
+  claim @entry(newest) is none and @keeps_others(old self, newest)
+
+  slot = @order[@size() - 1]
   @ends[Int(Zone.young)] -= 1
-  @swap(@size(), @order.size - 1)
+  swap_places(edit @order, edit @headers, @ends[Int(Zone.young)], @order.size - 1)
   _ = @order.pop()
+  @headers[slot].position = retired
 }
 
-fn Ledger.swap(edit self, first: Int, second: Int) {
+fn swap_places(edit order: [Slot], edit headers: [Header], first: Int, second: Int) {
   if first == second { return }
-  @order.swap(first, second)
-  @headers[@order[first]].position = u32(first)
-  @headers[@order[second]].position = u32(second)
+  order.swap(first, second)
+  headers[order[first]].position = u32(first)
+  headers[order[second]].position = u32(second)
 }
 
 pub fn Ledger.increment(edit self, slot: Slot) {
   claim @count(slot) == (old self).count(slot) + 1
   claim others_are_unchanged(old @headers, @headers, slot)
+  claim @zone(slot) == (old self).zone(slot) and @keeps_others(old self, slot)
 
   @headers[slot].count += 1
 }
@@ -165,6 +223,7 @@ pub fn Ledger.increment(edit self, slot: Slot) {
 pub fn Ledger.decrement(edit self, slot: Slot) {
   claim @count(slot) == (old self).count(slot) - 1
   claim others_are_unchanged(old @headers, @headers, slot)
+  claim @zone(slot) == (old self).zone(slot) and @keeps_others(old self, slot)
 
   edit header = @headers[slot]
   header.count -= 1
@@ -187,18 +246,3 @@ pub fn Ledger.next_dying(edit self) -> Slot? {
 }
 
 pub fn Ledger.revive(edit self, slot: Slot) { @headers[slot].is_dying = false }
-
-spec fn same_counts(before: [Header], after: [Header]) -> Bool {
-  after.size == before.size and every slot, header in before { after[slot].count == header.count }
-}
-
-spec fn stays_cleaned(before: [Header], after: [Header]) -> Bool {
-  after.size == before.size and every slot, header in before {
-    if header.is_cleaned { after[slot].is_cleaned }
-  }
-}
-
-spec fn others_are_unchanged(before: [Header], after: [Header], changed: Slot) -> Bool {
-  after.size >= before.size
-    and every slot, header in before { slot == changed or after[slot] == header }
-}

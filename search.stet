@@ -15,45 +15,58 @@ const passed_over: u32 = max_slots
 pub fn Ledger.separate(edit self, graph: any Graph, start: Size, end: Size) -> Size {
   require start <= end <= @size(), @dying_size == 0
 
-  // These are only tested, since a proof would have to see through the user's each_link.
-  tested claim same_counts(old @headers, @headers) and stays_cleaned(old @headers, @headers)
+  claim same_counts(old @headers, @headers) and stays_cleaned(old @headers, @headers)
 
-  @count_inside_links(graph, start, end)
-  unreachable = @mark_unreachable(graph, start, end)
-  if unreachable > 0 { @move_marked_to_back(start, end) }
+  group = @order[start..end]
+  count_inside_links(edit @headers, graph, group, start)
+  unreachable = mark_unreachable(edit @headers, graph, group, start)
+  if unreachable > 0 { move_marked_to_back(edit @order, edit @headers, start, end) }
   end - unreachable
 }
 
-fn Ledger.count_inside_links(edit self, graph: any Graph, start: Size, end: Size) {
-  for slot in @order[start..end] {
+fn count_inside_links(edit headers: [Header], graph: any Graph, group: [Slot], start: Size) {
+  claim only_scratched(old headers, headers)
+
+  for slot in group {
+    invariant only_scratched(old headers, headers)
+
     graph.each_target(slot, target => {
-      edit header = @headers[target]
-      if start <= header.position < end { header.scratch += 1 }
+      invariant only_scratched(old headers, headers)
+
+      edit header = headers[target]
+      if start <= header.position < start + group.size { header.scratch += 1 }
     })
   }
 }
 
 // Leaves the scratch word of each unreachable object as `passed_over`, and the others as 0. Returns
 // the number that are unreachable.
-fn Ledger.mark_unreachable(edit self, graph: any Graph, start: Size, end: Size) -> Size {
+fn mark_unreachable(edit headers: [Header], graph: any Graph, group: [Slot], start: Size) -> Size {
+  claim only_scratched(old headers, headers)
+
   var unreachable = 0
-  for scan in start..end {
-    var top = @order[scan]
-    if @headers[top].remainder() == 0 {
-      @headers[top].scratch = passed_over
+  for scan, first in group {
+    invariant only_scratched(old headers, headers)
+
+    if headers[first].remainder() == 0 {
+      headers[first].scratch = passed_over
       unreachable += 1
       continue
     }
 
     // The stack has the objects whose links are still to be followed.
-    var stack_size = 1
+    var top = first, stack_size = 1
     while stack_size > 0 {
+      invariant only_scratched(old headers, headers)
+
       slot = top
-      top = replace(edit @headers[slot].scratch, 0)
+      top = replace(edit headers[slot].scratch, 0)
       stack_size -= 1
       graph.each_target(slot, target => {
-        edit header = @headers[target]
-        if header.position > scan {
+        invariant only_scratched(old headers, headers)
+
+        edit header = headers[target]
+        if header.position > start + scan {
           header.scratch = 0  // It will look held from outside when the scan gets there.
         } else if header.scratch == passed_over {
           header.scratch = replace(edit top, target)
@@ -69,11 +82,18 @@ fn Ledger.mark_unreachable(edit self, graph: any Graph, start: Size, end: Size) 
 
 // The survivors keep their order, which is mostly their order in memory. Sorting them by when they
 // were reached would save this pass, but made later collections several times slower.
-fn Ledger.move_marked_to_back(edit self, start: Size, end: Size) {
+fn move_marked_to_back(edit order: [Slot], edit headers: [Header], start: Size, end: Size) {
+  proved require positions_agree(order, headers) and order.size <= max_slots
+  claim positions_agree(order, headers)
+  claim same_counts(old headers, headers) and stays_cleaned(old headers, headers)
+
   var boundary = start
   for position in start..end {
-    if replace(edit @headers[@order[position]].scratch, 0) == passed_over { continue }
-    @swap(boundary, position)
+    invariant positions_agree(order, headers) and boundary <= position
+    invariant same_counts(old headers, headers) and stays_cleaned(old headers, headers)
+
+    if replace(edit headers[order[position]].scratch, 0) == passed_over { continue }
+    swap_places(edit order, edit headers, boundary, position)
     boundary += 1
   }
 }
@@ -81,4 +101,10 @@ fn Ledger.move_marked_to_back(edit self, start: Size, end: Size) {
 // Returns what's left of the count without the links from inside the group.
 fn Header.remainder(self) -> u32 {
   @count.checked_sub(@scratch) else panic("each_link visited a Ref twice, or one from another heap")
+}
+
+spec fn only_scratched(before: [Header], after: [Header]) -> Bool {
+  after.size == before.size and every slot, header in before {
+    after[slot] == Header { ..header, scratch: after[slot].scratch }
+  }
 }

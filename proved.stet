@@ -1,0 +1,40 @@
+// A generic function is proved for the types that it's given. So this file gives the heap a type
+// with any number of links, whose cleanup calls follow any script. Users can't import it.
+import ./cycles { Generation, Heap, Id, Object, Ref, Schedule }
+
+pub data Node { links: List<Ref> }
+
+// Each way to change a heap, whether or not it's in a cleanup call.
+pub type Step =
+  | insert(Node)
+  | retain(Id)
+  | release(Ref)
+  | replace(Id, Node)
+  | collect(Generation)
+  | reschedule(Schedule?)
+  | stop
+
+pub Node is Object {
+  Host = List<Step>
+
+  fn each_link(self, visit: fn(Ref)) {
+    for link in @links { visit(link) }
+  }
+
+  // allow(may-not-terminate): the heap never makes one cleanup call inside another.
+  fn clean_up(edit heap: Heap<Node>, _id: Id) { follow_script(edit heap) }
+}
+
+pub fn follow_script(edit heap: Heap<Node>) {
+  while heap.host.pop() is some(step) {
+    match take step {
+      :insert(node) => _ = heap.insert(node)
+      :retain(id) => _ = heap.retain(id)
+      :release(reference) => heap.release(reference)
+      :replace(id, node) => heap.get(id) = node
+      :collect(generation) => _ = heap.collect(generation)
+      :reschedule(schedule) => heap.schedule = schedule
+      :stop => return
+    }
+  }
+}
