@@ -6,6 +6,8 @@
 
 pub module
 
+part heap_terms
+
 import ./ledger { Graph, Ledger, Slot, Zone }
 import ./schedule as scheduling
 
@@ -72,8 +74,17 @@ pub type Heap<T: Object> {
   cells: List<Cell<T>>,
   ledger: Ledger,
   history: scheduling.History,
-  is_cleaning: Bool = false,
+
+  // Whether a release or a collection is under way, in which case the caller is a cleanup call.
+  is_busy: Bool = false,
 }
+  // A slot holds a value just when the ledger has an object there.
+  claim @cells.size == @ledger.capacity()
+  claim every slot, cell in @cells { (cell.value is none) == (@ledger.zone(slot) is none) }
+
+  // No work is left over between calls.
+  claim @is_busy or (@ledger.is_settled() and @ledger.has_no_garbage_zones())
+  claim every pub method except [get] { @is_busy == old @is_busy }
 
 pub fn Heap.new(take host: T.Host, schedule: Schedule? = Schedule {}) -> Heap<T> {
   Heap { host, schedule, cells: [], ledger: Ledger.new(), history: scheduling.History.new() }
@@ -85,14 +96,19 @@ pub fn Heap.size(self) -> Size { @ledger.size() }
 // Stores a new object, and returns the only reference to it. If a collection is due, that runs
 // first, and may make cleanup calls.
 pub fn Heap.insert(edit self, take value: T) -> Ref {
-  claim @has(result.id) and @count(result.id) == 1
+  claim @has(result.id) and @count(result.id) == 1 and identical(@get(result.id), value)
+  claim @suits_cleanup(old self)
 
   if @schedule is some(schedule) and @size() - @ledger.start(:young) >= schedule.young_limit {
     _ = @collect(@history.next(schedule, @ledger.end(:oldest)))
   }
 
+  spec before = @ledger
+
   var slot = @ledger.add()
   while slot < @cells.size and @cells[slot].version == last_version {
+    invariant @ledger.has_added(before, slot)
+
     @ledger.retire_newest()
     slot = @ledger.add()
   }
@@ -127,6 +143,7 @@ pub fn Heap.count(self, id: Id) -> Size {
 pub fn Heap.retain(edit self, id: Id) -> Ref {
   require @has(id)
   claim result.id == id and @count(id) == (old self).count(id) + 1
+  claim @suits_cleanup(old self)
 
   @ledger.increment(id.slot)
   Ref { id }
@@ -136,21 +153,25 @@ pub fn Heap.retain(edit self, id: Id) -> Ref {
 // links.
 pub fn Heap.release(edit self, take reference: Ref) {
   require @has(reference.id)
-  claim if (old self).count(reference.id) > 1 and not (old @ledger).has_dying() {
-    @count(reference.id) == (old self).count(reference.id) - 1
-  }
+  claim @suits_cleanup(old self)
 
   @ledger.decrement(reference.id.slot)
-  @free_any_dying()
+
+  // Inside a cleanup call, the work is left to whoever made that call.
+  if @is_busy or not @ledger.has_dying() { return }
+  @is_busy = true
+  @free_dying()
+  @is_busy = false
 }
 
 // Takes a generation and the younger ones as a group, and cleans up and frees the objects in it
 // that no outside holder can reach. A link from an older object counts as an outside holder. Inside
 // a cleanup call, this checks nothing.
 pub fn Heap.collect(edit self, generation: Generation = :oldest) -> Report {
-  claim result.unreachable <= result.checked
+  claim @suits_cleanup(old self)
 
-  if @is_cleaning { return Report {} }
+  if @is_busy { return Report {} }
+  @is_busy = true
   survivors = zone_for_survivors(generation)
   start = @ledger.start(zone_of(generation))
   end = @size()
@@ -158,6 +179,8 @@ pub fn Heap.collect(edit self, generation: Generation = :oldest) -> Report {
 
   @ledger.condemn_rest()
   while @ledger.next_condemned() is some(slot) {
+    invariant @is_busy and @ledger.is_settled()
+
     @clean_up_once(slot)
     @free_any_dying()
   }
@@ -168,22 +191,38 @@ pub fn Heap.collect(edit self, generation: Generation = :oldest) -> Report {
   @free_cleaned()
   @free_any_dying()  // The garbage may have held the last reference to an older object.
   @history.record(generation, end - start, @ledger.end(:oldest))
+  @is_busy = false
   Report { checked: end - start, unreachable: end - start - reachable, revived }
 }
 
 // Moves the reachable objects of a group to an older zone, and returns how many there were.
 fn Heap.promote_reachable(edit self, start: Size, end: Size, zone: Zone) -> Size {
+  proved require @is_busy and @ledger.is_settled()
+  claim @is_busy and @ledger.is_settled()
+
   boundary = @ledger.separate(Links { cells: @cells }, start, end)
   @ledger.promote(zone, boundary)
   boundary - start
 }
 
 fn Heap.free_cleaned(edit self) {
+  proved require @is_busy and @ledger.is_settled()
+  claim @is_busy and @ledger.leaving is none and @ledger.has_no_garbage_zones()
+
   start = @ledger.start(:cleaned)
   end = @ledger.end(:cleaned)
   for position in start..end {
+    invariant @ledger.has_only_released(old @ledger)
+    invariant @cells.size == old @cells.size
+    invariant every slot, cell in @cells {
+      is_cleared = start <= @ledger.position(u32(slot)) < position
+      (cell.value is none) == (is_cleared or (old @cells)[slot].value is none)
+    }
+
     edit cell = @cells[@ledger.slot_at(position)]
     cell.each_target(target => {
+      invariant @ledger.has_only_released(old @ledger)
+
       if not start <= @ledger.position(target) < end { @ledger.decrement(target) }
     })
 
@@ -193,33 +232,46 @@ fn Heap.free_cleaned(edit self) {
   @ledger.remove_cleaned()
 }
 
-// Usually nothing is dying, and this saves a call. Inside a cleanup call, the work is left to
-// whoever made that call.
+// Usually nothing is dying, and this saves a call.
 inline fn Heap.free_any_dying(edit self) {
-  if @ledger.has_dying() and not @is_cleaning { @free_dying() }
+  if @ledger.has_dying() { @free_dying() }
 }
 
 fn Heap.free_dying(edit self) {
+  proved require @is_busy and @ledger.leaving is none
+  claim @is_busy and @ledger.is_settled() and @follows(old self)
+
   while @ledger.next_dying() is some(slot) {
+    invariant @is_busy and @ledger.leaving is none and @follows(old self)
+
     // Another object's cleanup call may have retained this one by now, and so may its own.
     if @ledger.count(slot) == 0 { @clean_up_once(slot) }
-    if @ledger.count(slot) > 0 {
-      @ledger.revive(slot)
-      continue
-    }
-
-    edit cell = @cells[slot]
-    cell.each_target(target => @ledger.decrement(target))
-    cell.clear()
-    @ledger.remove(slot)
+    if @ledger.count(slot) > 0 { @ledger.revive(slot) } else { @free(slot) }
   }
 }
 
+inline fn Heap.free(edit self, slot: Slot) {
+  proved require @is_busy and @ledger.leaving == slot and @ledger.count(slot) == 0
+  claim @is_busy and @ledger.leaving is none and @follows(old self)
+
+  edit cell = @cells[slot]
+  cell.each_target(target => {
+    invariant @ledger.same_objects(old @ledger)
+
+    @ledger.decrement(target)
+  })
+
+  cell.clear()
+  @ledger.remove(slot)
+}
+
 fn Heap.clean_up_once(edit self, slot: Slot) {
+  proved require @is_busy and @ledger.zone(slot) is not none
+  claim @is_busy and @ledger.leaving == old @ledger.leaving and @follows(old self)
+  claim @ledger.zone(slot) == (old @ledger).zone(slot) and @ledger.is_cleaned(slot)
+
   if not @ledger.mark_cleaned(slot) { return }
-  @is_cleaning = true
   T.clean_up(edit self, Id { slot, version: @cells[slot].version })
-  @is_cleaning = false
 }
 
 fn Cell.each_target(self, visit: fn(Slot)) {

@@ -48,11 +48,37 @@ pub type Ledger {
   // that freeing a long chain needs neither recursion nor memory.
   dying_top: Slot = 0,
   dying_size: Size = 0,
+
+  // What's on that stack, from the bottom up, and the dying object that was last taken off it.
+  stacked: ProofOnly<List<Slot>> = proof_only([]),
+  pub readonly leaving: ProofOnly<Slot?> = proof_only(none),
 }
   // The zones follow each other.
   claim @end(:oldest) <= @end(:middle) <= @end(:cleaned) <= @end(:condemned) <= @end(:young)
   claim @end(:young) <= @order.size <= @headers.size <= max_slots
   claim positions_agree(@order, @headers)
+
+  // The stack has each dying object once, apart from the one that's leaving.
+  claim @stacked.size == @dying_size and is_threaded(@headers, @dying_top, @stacked)
+  claim every slot in @stacked { @zone(slot) is not none and @headers[slot].is_dying }
+  claim if @leaving is some(slot) {
+    @zone(slot) is not none and @headers[slot].is_dying and not @stacked.has(slot)
+  }
+
+  claim every slot, header in @headers {
+    if header.position < @size() and header.is_dying {
+      @stacked.has(u32(slot)) or @leaving == u32(slot)
+    }
+  }
+
+  // No object whose count has reached zero is forgotten.
+  claim every header in @headers {
+    if header.position < @size() and header.count == 0 { header.is_dying }
+  }
+
+  claim every pub method except [next_dying, remove, revive] { @leaving == old @leaving }
+  claim every pub method except [add] { @capacity() == (old self).capacity() }
+  claim every pub method except [decrement, next_dying] { @dying_size == old @dying_size }
 
   // Promoting and removing objects change no count.
   claim every pub method except [add, increment, decrement, separate] {
@@ -89,10 +115,7 @@ pub fn Ledger.promote(edit self, zone: Zone, boundary: Size) {
 pub fn Ledger.add(edit self) -> Slot {
   claim @count(result) == 1 and not @headers[result].is_cleaned
   claim others_are_unchanged(old @headers, @headers, result)
-  claim (old self).entry(result) is none and @zone(result) == :young
-  claim @keeps_others(old self, result)
-  claim @slot_at(@size() - 1) == result
-  claim @capacity() == max((old self).capacity(), result + 1) and result <= (old self).capacity()
+  claim @has_added(old self, result)
 
   position = @size()
   header = Header { count: 1, position: u32(position) }
@@ -110,7 +133,8 @@ pub fn Ledger.add(edit self) -> Slot {
 
 // Makes a slot vacant. It crosses each later zone by changing places with that zone's last object.
 pub fn Ledger.remove(edit self, slot: Slot) {
-  claim @entry(slot) is none and @keeps_others(old self, slot)
+  proved require @leaving == slot
+  claim @entry(slot) is none and @keeps_others(old self, slot) and @leaving is none
 
   var position = @position(slot)
   for zone in 0..zone_count {
@@ -129,6 +153,8 @@ pub fn Ledger.remove(edit self, slot: Slot) {
     swap_places(edit @order, edit @headers, position, @ends[zone])
     position = @ends[zone]
   }
+
+  @leaving = proof_only(none)
 }
 
 // Condemns every object that comes after those that have just been promoted.
@@ -166,6 +192,10 @@ pub fn Ledger.mark_cleaned(edit self, slot: Slot) -> Bool {
 // Makes all the cleaned slots vacant. Any young objects, which cleanup calls made, fill the gap.
 pub fn Ledger.remove_cleaned(edit self) {
   require @end(:cleaned) == @end(:condemned)
+  proved require every slot: Slot {
+    if @zone(slot) == :cleaned { not @is_dying(slot) }
+  }
+
   claim every slot: Slot {
     @entry(slot) == if (old self).zone(slot) == :cleaned { none } else { (old self).entry(slot) }
   }
@@ -193,6 +223,7 @@ pub fn Ledger.remove_cleaned(edit self) {
 // Takes back the slot that `add` has just returned, and never offers it again.
 pub fn Ledger.retire_newest(edit self) {
   require @start(:young) < @size()
+  proved require not @is_dying(@slot_at(@size() - 1))
   spec newest = (old self).slot_at((old self).size() - 1)
 
   claim @entry(newest) is none and @keeps_others(old self, newest)
@@ -221,6 +252,7 @@ pub fn Ledger.increment(edit self, slot: Slot) {
 
 // Lowers a count. If that leaves it at zero, `next_dying` will return the slot.
 pub fn Ledger.decrement(edit self, slot: Slot) {
+  require @position(slot) < @size()
   claim @count(slot) == (old self).count(slot) - 1
   claim others_are_unchanged(old @headers, @headers, slot)
   claim @zone(slot) == (old self).zone(slot) and @keeps_others(old self, slot)
@@ -232,17 +264,31 @@ pub fn Ledger.decrement(edit self, slot: Slot) {
   header.scratch = @dying_top
   @dying_top = slot
   @dying_size += 1
+  @stacked = proof_only(@stacked + [slot])
 }
 
 pub fn Ledger.has_dying(self) -> Bool { @dying_size > 0 }
 
 // The caller has to pass the slot on to either `remove` or `revive`.
 pub fn Ledger.next_dying(edit self) -> Slot? {
+  proved require @leaving is none
+  claim @leaving == result and (result is none) == not (old self).has_dying()
+  claim if result is none { not @has_dying() }
+  claim every slot: Slot { @entry(slot) == (old self).entry(slot) }
+
   if @dying_size == 0 { return none }
   slot = @dying_top
   @dying_top = replace(edit @headers[slot].scratch, 0)
   @dying_size -= 1
+  @stacked = proof_only(@stacked[..@stacked.size - 1])
+  @leaving = proof_only(slot)
   slot
 }
 
-pub fn Ledger.revive(edit self, slot: Slot) { @headers[slot].is_dying = false }
+pub fn Ledger.revive(edit self, slot: Slot) {
+  proved require @leaving == slot and @count(slot) > 0
+  claim @leaving is none and every other: Slot { @entry(other) == (old self).entry(other) }
+
+  @headers[slot].is_dying = false
+  @leaving = proof_only(none)
+}

@@ -22,6 +22,70 @@ pub spec fn Ledger.keeps_others(self, before: Ledger, changed: Slot) -> Bool {
   every slot: Slot { slot == changed or @entry(slot) == before.entry(slot) }
 }
 
+pub spec fn Ledger.is_dying(self, slot: Slot) -> Bool {
+  slot < @headers.size and @headers[slot].is_dying
+}
+
+pub spec fn Ledger.is_cleaned(self, slot: Slot) -> Bool {
+  @entry(slot) is some(entry) and entry.is_cleaned
+}
+
+// Nothing is waiting to be freed.
+pub spec fn Ledger.is_settled(self) -> Bool { @dying_size == 0 and @leaving is none }
+
+// Each object is in one of the three generations.
+pub spec fn Ledger.has_no_garbage_zones(self) -> Bool {
+  every slot: Slot { @zone(slot) != :cleaned and @zone(slot) != :condemned }
+}
+
+// An object that was in this slot is still in its zone, and any new one is young.
+pub spec fn Ledger.stays(self, before: Ledger, slot: Slot) -> Bool {
+  if before.zone(slot) is none { return @zone(slot) is none or @zone(slot) == :young }
+  @zone(slot) == before.zone(slot) and (@is_cleaned(slot) or not before.is_cleaned(slot))
+}
+
+// There's one more object, which is the newest, and has one reference.
+pub spec fn Ledger.has_added(self, before: Ledger, slot: Slot) -> Bool {
+  before.entry(slot) is none
+    and @entry(slot) == Entry { zone: :young, count: 1, is_cleaned: false }
+    and @keeps_others(before, slot)
+    and @start(:young) < @size()
+    and @slot_at(@size() - 1) == slot
+    and not @is_dying(slot)
+    and slot <= before.capacity()
+    and @capacity() == max(before.capacity(), slot + 1)
+    and @leaving == before.leaving
+    and @dying_size == before.dying_size
+}
+
+// Only counts have changed, along with which objects are dying.
+pub spec fn Ledger.same_objects(self, before: Ledger) -> Bool {
+  @order == before.order
+    and @ends == before.ends
+    and @leaving == before.leaving
+    and @headers.size == before.headers.size
+    and every slot, header in before.headers {
+      @headers[slot].position == header.position and @headers[slot].is_cleaned == header.is_cleaned
+    }
+}
+
+// The same, and the objects in the cleaned zone haven't changed at all.
+pub spec fn Ledger.has_only_released(self, before: Ledger) -> Bool {
+  @same_objects(before) and every slot, header in before.headers {
+    if before.zone(slot) == :cleaned { @headers[slot] == header }
+  }
+}
+
+// The scratch words lead from the top of a stack to its bottom, and pass no slot twice.
+spec fn is_threaded(headers: [Header], top: Slot, stack: [Slot]) -> Bool {
+  (every slot in stack { slot < headers.size })
+    and (stack.size == 0 or stack[stack.size - 1] == top)
+    and (every i in 1..stack.size { headers[stack[i]].scratch == stack[i - 1] })
+    and every j in 0..stack.size {
+      every i in 0..j { stack[i] != stack[j] }
+    }
+}
+
 spec fn zone_at(ends: [Size; zone_count], position: Int) -> Zone? {
   if position < ends[Int(Zone.oldest)] { return :oldest }
   if position < ends[Int(Zone.middle)] { return :middle }
@@ -43,6 +107,25 @@ spec fn positions_agree(order: [Slot], headers: [Header]) -> Bool {
 spec fn only_moved(before: [Header], after: [Header]) -> Bool {
   after.size == before.size and every slot, header in before {
     after[slot] == Header { ..header, position: after[slot].position }
+  }
+}
+
+// Only positions and scratch words differ.
+spec fn same_records(before: [Header], after: [Header]) -> Bool {
+  after.size == before.size and every slot, header in before {
+    after[slot] == Header { ..header, position: after[slot].position, scratch: after[slot].scratch }
+  }
+}
+
+// The slots at start..end have changed places among themselves, and no others have moved.
+spec fn moved_within(before: [Header], after: [Header], start: Int, end: Int) -> Bool {
+  after.size == before.size and every slot, header in before {
+    position = after[slot].position
+    if start <= header.position < end {
+      start <= position < end
+    } else {
+      position == header.position
+    }
   }
 }
 

@@ -22,11 +22,19 @@ pub Node is Object {
   }
 
   // allow(may-not-terminate): the heap never makes one cleanup call inside another.
-  fn clean_up(edit heap: Heap<Node>, _id: Id) { follow_script(edit heap) }
+  fn clean_up(edit heap: Heap<Node>, _id: Id) {
+    claim heap.suits_cleanup(old heap)
+
+    follow_script(edit heap)
+  }
 }
 
 pub fn follow_script(edit heap: Heap<Node>) {
+  claim heap.suits_cleanup(old heap)
+
   while heap.host.pop() is some(step) {
+    invariant heap.suits_cleanup(old heap)
+
     match take step {
       :insert(node) => _ = heap.insert(node)
       :retain(id) => _ = heap.retain(id)

@@ -16,6 +16,8 @@ pub fn Ledger.separate(edit self, graph: any Graph, start: Size, end: Size) -> S
   require start <= end <= @size(), @dying_size == 0
 
   claim same_counts(old @headers, @headers) and stays_cleaned(old @headers, @headers)
+  claim same_records(old @headers, @headers) and moved_within(old @headers, @headers, start, end)
+  claim @ends == old @ends and result <= end
 
   group = @order[start..end]
   count_inside_links(edit @headers, graph, group, start)
@@ -85,12 +87,12 @@ fn mark_unreachable(edit headers: [Header], graph: any Graph, group: [Slot], sta
 fn move_marked_to_back(edit order: [Slot], edit headers: [Header], start: Size, end: Size) {
   proved require positions_agree(order, headers) and order.size <= max_slots
   claim positions_agree(order, headers)
-  claim same_counts(old headers, headers) and stays_cleaned(old headers, headers)
+  claim same_records(old headers, headers) and moved_within(old headers, headers, start, end)
 
   var boundary = start
   for position in start..end {
-    invariant positions_agree(order, headers) and boundary <= position
-    invariant same_counts(old headers, headers) and stays_cleaned(old headers, headers)
+    invariant positions_agree(order, headers) and start <= boundary <= position
+    invariant same_records(old headers, headers) and moved_within(old headers, headers, start, end)
 
     if replace(edit headers[order[position]].scratch, 0) == passed_over { continue }
     swap_places(edit order, edit headers, boundary, position)

@@ -1,7 +1,7 @@
 import cycles { Heap, Id, Object, Ref }
 import sim
 import tasks
-import ./nodes { add, new_heap }
+import ./nodes { Node, add, add_ring, link, new_heap }
 
 type Use = get | count | retain
 
@@ -44,15 +44,31 @@ test "another heap's id doesn't find a vacant slot" {
   expect not heap.has(stranger.id)
 }
 
+test "freeing an object panics if one of its links leads to a vacant slot" {
+  sim.allow_panics(1)
+  expect tasks.isolated(() => {
+    var heap = new_heap(), other = new_heap()
+    ring = add_ring(edit heap, 2)
+    link(edit heap, ring.id, ring.id)  // What's left of this count is enough to be lowered.
+    heap.release(ring)
+    _ = heap.collect()
+
+    _ = add(edit other)
+    stranger = add(edit other)
+    parent = heap.insert(Node { links: [stranger] })
+    heap.release(parent)
+  }) fails tasks.StopReport { reason: :panic, .. }
+}
+
 data VisitsTwice { link: Ref? = none }
 
 VisitsTwice is Object {
   Host = Int
 
   fn each_link(self, visit: fn(Ref)) {
-    link = @link else return
-    visit(link)
-    visit(link)
+    only = @link else return
+    visit(only)
+    visit(only)
   }
 
   fn clean_up(edit _heap: Heap<VisitsTwice>, _id: Id) {}
