@@ -35,6 +35,10 @@ pub trait Object: Owned {
   // outside holder. One that's visited twice can get an object freed too soon.
   each_link(self, visit: fn(Ref))
 
+  // The Refs that each_link visits, in order. Only proofs use this, so you can leave it out unless
+  // your own claims rely on the heap's.
+  spec refs(self) -> [Ref] { [] }
+
   // Runs before an object is freed, while it and all that it reaches are still whole. It runs at
   // most once per object. It may use the heap freely, and if that makes the object reachable again,
   // the object is spared. Calls never nest: whatever one releases is freed after it returns.
@@ -288,4 +292,6 @@ type Links<T: Object> { cells: [Cell<T>] }
 
 Links<T: Object> is Graph {
   fn each_target(self, slot: Slot, visit: fn(Slot)) { @cells[slot].each_target(visit) }
+
+  spec fn links(self) -> [List<Slot>] { links_in(@cells) }
 }

@@ -28,3 +28,9 @@ spec fn Heap.follows(self, before: Heap<T>) -> Bool {
 spec fn version_at<T: Object>(cells: [Cell<T>], slot: Slot) -> Int {
   if slot < cells.size { cells[slot].version } else { 0 }
 }
+
+spec fn links_in<T: Object>(cells: [Cell<T>]) -> [List<Slot>] {
+  cells.map(cell => if cell.value is some(value) { targets_of(value) } else { [] })
+}
+
+spec fn targets_of<T: Object>(value: T) -> [Slot] { value.refs().map(link => link.id.slot) }

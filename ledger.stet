@@ -1,7 +1,9 @@
 // What the heap knows about each object, apart from its value: its count, and its place in one list
 // of all the slots.
 
-part ledger_terms, search
+part ledger_terms, search, proofs/search_invariants
+
+import ./web { Web }
 
 // The number of the place where an object is stored.
 pub type Slot = u32
@@ -22,7 +24,12 @@ pub type Zone = oldest | middle | cleaned | condemned | young
 const zone_count = Zone.all.size
 
 // The links among the objects.
-pub trait Graph { each_target(self, slot: Slot, visit: fn(Slot)) }
+pub trait Graph {
+  each_target(self, slot: Slot, visit: fn(Slot))
+
+  // What each_target visits, for every slot.
+  spec links(self) -> [List<Slot>]
+}
 
 type Header {
   count: u32,
@@ -70,6 +77,9 @@ pub type Ledger {
       @stacked.has(u32(slot)) or @leaving == u32(slot)
     }
   }
+
+  // Only the objects on the stack use their scratch words between searches.
+  claim every slot, header in @headers { header.scratch == 0 or @stacked.has(u32(slot)) }
 
   // No object whose count has reached zero is forgotten.
   claim every header in @headers {

@@ -18,6 +18,18 @@ pub spec fn Ledger.zone(self, slot: Int) -> Zone? {
 // The number of slots, whether or not they're in use.
 pub spec fn Ledger.capacity(self) -> Int { @headers.size }
 
+pub spec fn Ledger.slots(self, start: Int, end: Int) -> [Slot] {
+  require 0 <= start <= end <= @size()
+
+  @order[start..end]
+}
+
+pub spec fn Ledger.web(self, links: [List<Slot>]) -> Web {
+  counts: [Int] =
+    @headers.map(header => if header.position < @size() { Int(header.count) } else { 0 })
+  Web { counts, links }
+}
+
 pub spec fn Ledger.keeps_others(self, before: Ledger, changed: Slot) -> Bool {
   every slot: Slot { slot == changed or @entry(slot) == before.entry(slot) }
 }

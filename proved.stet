@@ -21,6 +21,8 @@ pub Node is Object {
     for link in @links { visit(link) }
   }
 
+  spec fn refs(self) -> [Ref] { @links }
+
   // allow(may-not-terminate): the heap never makes one cleanup call inside another.
   fn clean_up(edit heap: Heap<Node>, _id: Id) {
     claim heap.suits_cleanup(old heap)

@@ -12,6 +12,10 @@ pub Node is Object {
     if @right is some(link) { visit(link) }
   }
 
+  spec fn refs(self) -> [Ref] {
+    (if @left is some(link) { [link] } else { [] }) + if @right is some(link) { [link] } else { [] }
+  }
+
   fn clean_up(edit heap: Heap<Node>, _id: Id) { heap.host += 1 }
 }
 

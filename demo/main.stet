@@ -12,6 +12,8 @@ Table is Object {
     for _, field in @fields { visit(field) }
   }
 
+  spec fn refs(self) -> [Ref] { @fields.entry_list().map(field => field.value) }
+
   fn clean_up(edit heap: Heap<Table>, id: Id) {
     Console.print("  cleaning up {heap.get(id).name}")
     if heap.get(id).is_pooled { heap.host.pool.push(heap.retain(id)) }
