@@ -10,6 +10,7 @@ part heap_terms
 
 import ./ledger { Graph, Ledger, Slot, Zone }
 import ./schedule as scheduling
+import ./web { Web }
 
 // A slot that reaches this version is never used again, since starting over at 0 would make its old
 // ids find new objects.
@@ -81,7 +82,15 @@ pub type Heap<T: Object> {
 
   // Whether a release or a collection is under way, in which case the caller is a cleanup call.
   is_busy: Bool = false,
+
+  // The id that each cleanup call was given.
+  called: ProofOnly<List<Id>> = proof_only([]),
 }
+  // An object that has been freed or marked has had one cleanup call, and any other has had none.
+  claim every id: Id {
+    @called.count_of(id) == Int(is_freed_or_marked(@cells, @ledger, id))
+  }
+
   // A slot holds a value just when the ledger has an object there.
   claim @cells.size == @ledger.capacity()
   claim every slot, cell in @cells { (cell.value is none) == (@ledger.zone(slot) is none) }
@@ -172,7 +181,12 @@ pub fn Heap.release(edit self, take reference: Ref) {
 // that no outside holder can reach. A link from an older object counts as an outside holder. Inside
 // a cleanup call, this checks nothing.
 pub fn Heap.collect(edit self, generation: Generation = :oldest) -> Report {
-  claim @suits_cleanup(old self)
+  claim @suits_cleanup(old self) and @calls_only_grew(old self)
+
+  // Each object in the group that no outside holder reaches has had its cleanup call.
+  claim every id: Id {
+    if not old @is_busy and (old self).is_lost(id, generation) { @calls_for(id) == 1 }
+  }
 
   if @is_busy { return Report {} }
   @is_busy = true
@@ -180,19 +194,9 @@ pub fn Heap.collect(edit self, generation: Generation = :oldest) -> Report {
   start = @ledger.start(zone_of(generation))
   end = @size()
   reachable = @promote_reachable(start, end, survivors)
-
   @ledger.condemn_rest()
-  while @ledger.next_condemned() is some(slot) {
-    invariant @is_busy and @ledger.is_settled()
-
-    @clean_up_once(slot)
-    @free_any_dying()
-  }
-
-  // A cleanup call may have moved a reference anywhere, so the garbage is searched again, as a
-  // group of its own.
-  revived = @promote_reachable(@ledger.start(:cleaned), @ledger.end(:cleaned), survivors)
-  @free_cleaned()
+  @clean_up_condemned()
+  revived = @free_unless_revived(survivors)
   @free_any_dying()  // The garbage may have held the last reference to an older object.
   @history.record(generation, end - start, @ledger.end(:oldest))
   @is_busy = false
@@ -202,25 +206,71 @@ pub fn Heap.collect(edit self, generation: Generation = :oldest) -> Report {
 // Moves the reachable objects of a group to an older zone, and returns how many there were.
 fn Heap.promote_reachable(edit self, start: Size, end: Size, zone: Zone) -> Size {
   proved require @is_busy and @ledger.is_settled()
-  claim @is_busy and @ledger.is_settled()
 
   boundary = @ledger.separate(Links { cells: @cells }, start, end)
   @ledger.promote(zone, boundary)
   boundary - start
 }
 
-fn Heap.free_cleaned(edit self) {
-  proved require @is_busy and @ledger.is_settled()
+fn Heap.clean_up_condemned(edit self) {
+  proved require @is_busy and @ledger.is_settled() and @ledger.cleaned_are_marked()
+  claim @is_busy and @ledger.is_settled() and @ledger.cleaned_are_marked()
+  claim @calls_only_grew(old self)
+  claim every id: Id {
+    if (old self).is_condemned(id) { @calls_for(id) == 1 }
+  }
+
+  while @ledger.next_condemned() is some(slot) {
+    invariant @is_busy and @ledger.is_settled() and @ledger.cleaned_are_marked()
+    invariant @calls_only_grew(old self)
+    invariant every id: Id {
+      if (old self).is_condemned(id) { @is_condemned(id) or @calls_for(id) == 1 }
+    }
+
+    @clean_up_once(slot)
+    @free_any_dying()
+  }
+}
+
+// A cleanup call may have moved a reference anywhere, so the garbage is searched again, as a group
+// of its own. Returns the number that were revived.
+fn Heap.free_unless_revived(edit self, survivors: Zone) -> Size {
+  proved require @is_busy and @ledger.is_settled() and @ledger.cleaned_are_marked()
+  spec suspects = (old @ledger).slots((old @ledger).start(:cleaned), (old @ledger).end(:cleaned))
+
   claim @is_busy and @ledger.leaving is none and @ledger.has_no_garbage_zones()
+  claim @called == old @called
+
+  // Whatever can be reached again is spared, and the rest of the garbage is freed.
+  claim every id: Id {
+    is_still_lost = suspects.has(id.slot) and not (old self).web().reaches(suspects, id.slot)
+    @has(id) == ((old self).has(id) and not is_still_lost)
+  }
+
+  revived = @promote_reachable(@ledger.start(:cleaned), @ledger.end(:cleaned), survivors)
+  @free_cleaned()
+  revived
+}
+
+fn Heap.free_cleaned(edit self) {
+  proved require @is_busy and @ledger.is_settled() and @ledger.cleaned_are_marked()
+  claim @is_busy and @ledger.leaving is none and @ledger.has_no_garbage_zones()
+  claim @called == old @called
+  claim every id: Id {
+    @has(id) == ((old self).has(id) and (old @ledger).zone(id.slot) != :cleaned)
+  }
 
   start = @ledger.start(:cleaned)
   end = @ledger.end(:cleaned)
   for position in start..end {
     invariant @ledger.has_only_released(old @ledger)
     invariant @cells.size == old @cells.size
-    invariant every slot, cell in @cells {
-      is_cleared = start <= @ledger.position(u32(slot)) < position
-      (cell.value is none) == (is_cleared or (old @cells)[slot].value is none)
+    invariant every slot, was in old @cells {
+      if start <= @ledger.position(u32(slot)) < position {
+        @cells[slot].value is none and @cells[slot].version == was.version + 1
+      } else {
+        identical(@cells[slot], was)
+      }
     }
 
     edit cell = @cells[@ledger.slot_at(position)]
@@ -256,6 +306,7 @@ fn Heap.free_dying(edit self) {
 
 inline fn Heap.free(edit self, slot: Slot) {
   proved require @is_busy and @ledger.leaving == slot and @ledger.count(slot) == 0
+  proved require @ledger.is_cleaned(slot)
   claim @is_busy and @ledger.leaving is none and @follows(old self)
 
   edit cell = @cells[slot]
@@ -271,11 +322,16 @@ inline fn Heap.free(edit self, slot: Slot) {
 
 fn Heap.clean_up_once(edit self, slot: Slot) {
   proved require @is_busy and @ledger.zone(slot) is not none
+
+  // Only an object that has been found unreachable gets a call.
+  proved require @ledger.count(slot) == 0 or @ledger.zone(slot) == :cleaned
   claim @is_busy and @ledger.leaving == old @ledger.leaving and @follows(old self)
   claim @ledger.zone(slot) == (old @ledger).zone(slot) and @ledger.is_cleaned(slot)
 
   if not @ledger.mark_cleaned(slot) { return }
-  T.clean_up(edit self, Id { slot, version: @cells[slot].version })
+  id = Id { slot, version: @cells[slot].version }
+  @called = proof_only(@called + [id])
+  T.clean_up(edit self, id)
 }
 
 fn Cell.each_target(self, visit: fn(Slot)) {

@@ -42,6 +42,12 @@ pub spec fn Ledger.is_cleaned(self, slot: Slot) -> Bool {
   @entry(slot) is some(entry) and entry.is_cleaned
 }
 
+pub spec fn Ledger.cleaned_are_marked(self) -> Bool {
+  every slot: Slot {
+    if @zone(slot) == :cleaned { @is_cleaned(slot) }
+  }
+}
+
 // Nothing is waiting to be freed.
 pub spec fn Ledger.is_settled(self) -> Bool { @dying_size == 0 and @leaving is none }
 
