@@ -83,8 +83,9 @@ pub type Heap<T: Object> {
   // Whether a release or a collection is under way, in which case the caller is a cleanup call.
   is_busy: Bool = false,
 
-  // The id that each cleanup call was given.
+  // The id that each cleanup call was given, and what those that changed a count or a link did.
   called: ProofOnly<List<Id>> = proof_only([]),
+  effects: ProofOnly<List<Effect>> = proof_only([]),
 }
   // An object that has been freed or marked has had one cleanup call, and any other has had none.
   claim every id: Id {
@@ -112,24 +113,37 @@ pub fn Heap.insert(edit self, take value: T) -> Ref {
   claim @has(result.id) and @count(result.id) == 1 and identical(@get(result.id), value)
   claim @suits_cleanup(old self)
 
+  // The new object has one outside holder, and the value's own Refs are no longer outside.
+  claim every slot: Slot {
+    @holders_gained(old self, slot)
+      == Int(slot == result.id.slot) - targets_of(value).count_of(slot)
+  }
+
   if @schedule is some(schedule) and @size() - @ledger.start(:young) >= schedule.young_limit {
     _ = @collect(@history.next(schedule, @ledger.end(:oldest)))
   }
 
-  spec before = @ledger
+  spec before = self
 
   var slot = @ledger.add()
   while slot < @cells.size and @cells[slot].version == last_version {
-    invariant @ledger.has_added(before, slot)
+    invariant @ledger.has_added(before.ledger, slot)
 
     @ledger.retire_newest()
     slot = @ledger.add()
   }
 
   if slot == @cells.size { @cells.push(Cell { version: 0, value: none }) }
-  edit cell = @cells[slot]
-  cell.value = value
-  Ref { id: Id { slot, version: cell.version } }
+  spec links = links_in(@cells)
+  @cells[slot].value = value
+  prove links[slot].is_empty()
+    and links_in(@cells) == links.with_item_at(slot, @cells[slot].targets())
+  prove every target: Slot {
+    @web().holders(target) - before.web().holders(target)
+      == Int(target == slot) - @cells[slot].targets().count_of(target)
+  }
+
+  Ref { id: Id { slot, version: @cells[slot].version } }
 }
 
 // Says whether an object is still there. The other calls that take an Id panic if it isn't.
@@ -156,7 +170,8 @@ pub fn Heap.count(self, id: Id) -> Size {
 pub fn Heap.retain(edit self, id: Id) -> Ref {
   require @has(id)
   claim result.id == id and @count(id) == (old self).count(id) + 1
-  claim @suits_cleanup(old self)
+  claim @suits_cleanup(old self) and identical(@cells, old @cells)
+  claim every slot: Slot { @holders_gained(old self, slot) == Int(slot == id.slot) }
 
   @ledger.increment(id.slot)
   Ref { id }
@@ -167,6 +182,9 @@ pub fn Heap.retain(edit self, id: Id) -> Ref {
 pub fn Heap.release(edit self, take reference: Ref) {
   require @has(reference.id)
   claim @suits_cleanup(old self)
+  claim every slot: Slot {
+    @holders_gained(old self, slot) == -Int(slot == reference.id.slot)
+  }
 
   @ledger.decrement(reference.id.slot)
 
@@ -183,6 +201,9 @@ pub fn Heap.release(edit self, take reference: Ref) {
 pub fn Heap.collect(edit self, generation: Generation = :oldest) -> Report {
   claim @suits_cleanup(old self) and @calls_only_grew(old self)
 
+  // Every count is as exact as it was.
+  claim @keeps_holders(old self)
+
   // Each object in the group that no outside holder reaches has had its cleanup call.
   claim every id: Id {
     if not old @is_busy and (old self).is_lost(id, generation) { @calls_for(id) == 1 }
@@ -193,8 +214,7 @@ pub fn Heap.collect(edit self, generation: Generation = :oldest) -> Report {
   survivors = zone_for_survivors(generation)
   start = @ledger.start(zone_of(generation))
   end = @size()
-  reachable = @promote_reachable(start, end, survivors)
-  @ledger.condemn_rest()
+  reachable = @condemn_unreachable(start, survivors)
   @clean_up_condemned()
   revived = @free_unless_revived(survivors)
   @free_any_dying()  // The garbage may have held the last reference to an older object.
@@ -203,9 +223,26 @@ pub fn Heap.collect(edit self, generation: Generation = :oldest) -> Report {
   Report { checked: end - start, unreachable: end - start - reachable, revived }
 }
 
+// Takes the objects from `start` on as a group, and returns how many of them are reachable.
+fn Heap.condemn_unreachable(edit self, start: Size, survivors: Zone) -> Size {
+  proved require @is_busy and @ledger.is_settled() and start <= @size()
+  spec group = (old @ledger).slots(start, (old self).size())
+
+  claim @is_busy and @ledger.is_settled() and @ledger.cleaned_are_marked()
+  claim @called == old @called and identical(@effects, old @effects) and @same_objects(old self)
+  claim every slot: Slot {
+    (@ledger.zone(slot) == :condemned) == (group.has(slot) and not @web().reaches(group, slot))
+  }
+
+  reachable = @promote_reachable(start, @size(), survivors)
+  @ledger.condemn_rest()
+  reachable
+}
+
 // Moves the reachable objects of a group to an older zone, and returns how many there were.
 fn Heap.promote_reachable(edit self, start: Size, end: Size, zone: Zone) -> Size {
   proved require @is_busy and @ledger.is_settled()
+  claim identical(@web(), (old self).web())
 
   boundary = @ledger.separate(Links { cells: @cells }, start, end)
   @ledger.promote(zone, boundary)
@@ -215,14 +252,14 @@ fn Heap.promote_reachable(edit self, start: Size, end: Size, zone: Zone) -> Size
 fn Heap.clean_up_condemned(edit self) {
   proved require @is_busy and @ledger.is_settled() and @ledger.cleaned_are_marked()
   claim @is_busy and @ledger.is_settled() and @ledger.cleaned_are_marked()
-  claim @calls_only_grew(old self)
+  claim @calls_only_grew(old self) and @keeps_holders(old self)
   claim every id: Id {
     if (old self).is_condemned(id) { @calls_for(id) == 1 }
   }
 
   while @ledger.next_condemned() is some(slot) {
     invariant @is_busy and @ledger.is_settled() and @ledger.cleaned_are_marked()
-    invariant @calls_only_grew(old self)
+    invariant @calls_only_grew(old self) and @keeps_holders(old self)
     invariant every id: Id {
       if (old self).is_condemned(id) { @is_condemned(id) or @calls_for(id) == 1 }
     }
@@ -236,10 +273,10 @@ fn Heap.clean_up_condemned(edit self) {
 // of its own. Returns the number that were revived.
 fn Heap.free_unless_revived(edit self, survivors: Zone) -> Size {
   proved require @is_busy and @ledger.is_settled() and @ledger.cleaned_are_marked()
-  spec suspects = (old @ledger).slots((old @ledger).start(:cleaned), (old @ledger).end(:cleaned))
+  spec suspects = (old @ledger).cleaned_slots()
 
   claim @is_busy and @ledger.leaving is none and @ledger.has_no_garbage_zones()
-  claim @called == old @called
+  claim @called == old @called and @keeps_holders(old self)
 
   // Whatever can be reached again is spared, and the rest of the garbage is freed.
   claim every id: Id {
@@ -253,9 +290,13 @@ fn Heap.free_unless_revived(edit self, survivors: Zone) -> Size {
 }
 
 fn Heap.free_cleaned(edit self) {
+  spec seen = (old self).web()
+  spec garbage = (old @ledger).cleaned_slots()
+
   proved require @is_busy and @ledger.is_settled() and @ledger.cleaned_are_marked()
+  proved require seen.is_garbage(garbage)
   claim @is_busy and @ledger.leaving is none and @ledger.has_no_garbage_zones()
-  claim @called == old @called
+  claim @called == old @called and @keeps_holders(old self)
   claim every id: Id {
     @has(id) == ((old self).has(id) and (old @ledger).zone(id.slot) != :cleaned)
   }
@@ -263,23 +304,31 @@ fn Heap.free_cleaned(edit self) {
   start = @ledger.start(:cleaned)
   end = @ledger.end(:cleaned)
   for position in start..end {
-    invariant @ledger.has_only_released(old @ledger)
-    invariant @cells.size == old @cells.size
-    invariant every slot, was in old @cells {
-      if start <= @ledger.position(u32(slot)) < position {
-        @cells[slot].value is none and @cells[slot].version == was.version + 1
-      } else {
-        identical(@cells[slot], was)
-      }
+    spec done = garbage[..position - start]
+
+    invariant @ledger.has_released_outside_cleaned(old @ledger, seen, done, [])
+    invariant has_cleared(old @cells, @cells, @ledger, start, position)
+    invariant every slot: Slot {
+      web.links_to(links_in(@cells), slot)
+        == web.links_to(seen.links, slot) - seen.links_from(done, slot)
     }
 
+    spec var visited: List<Slot> = []
     edit cell = @cells[@ledger.slot_at(position)]
     cell.each_target(target => {
-      invariant @ledger.has_only_released(old @ledger)
+      invariant @ledger.has_released_outside_cleaned(
+        old @ledger,
+        seen,
+        garbage[..position - start],
+        visited,
+      )
 
+      spec visited = visited + [target]
       if not start <= @ledger.position(target) < end { @ledger.decrement(target) }
     })
 
+    prove visited == cell.targets()
+    prove visited == seen.targets(garbage[position - start])
     cell.clear()
   }
 
@@ -309,15 +358,20 @@ inline fn Heap.free(edit self, slot: Slot) {
   proved require @ledger.is_cleaned(slot)
   claim @is_busy and @ledger.leaving is none and @follows(old self)
 
+  spec var visited: List<Slot> = []
   edit cell = @cells[slot]
   cell.each_target(target => {
-    invariant @ledger.same_objects(old @ledger)
+    invariant @ledger.has_released(old @ledger, visited)
 
+    spec visited = visited + [target]
     @ledger.decrement(target)
   })
 
+  prove visited == cell.targets()
   cell.clear()
   @ledger.remove(slot)
+  prove links_in(@cells) == links_in(old @cells).with_item_at(slot, [])
+  prove every target: Slot { @web().holders(target) == (old self).web().holders(target) }
 }
 
 fn Heap.clean_up_once(edit self, slot: Slot) {
@@ -331,7 +385,9 @@ fn Heap.clean_up_once(edit self, slot: Slot) {
   if not @ledger.mark_cleaned(slot) { return }
   id = Id { slot, version: @cells[slot].version }
   @called = proof_only(@called + [id])
+  spec before = self
   T.clean_up(edit self, id)
+  @effects = proof_only(@effects + @effect_since(before))
 }
 
 fn Cell.each_target(self, visit: fn(Slot)) {

@@ -22,6 +22,53 @@ spec fn Heap.calls_only_grew(self, before: Heap<T>) -> Bool {
   every id: Id { @calls_for(id) >= before.calls_for(id) }
 }
 
+// The same objects are there, with the same counts and links.
+spec fn Heap.same_objects(self, before: Heap<T>) -> Bool {
+  identical(@web(), before.web()) and every id: Id { @has(id) == before.has(id) }
+}
+
+// What one cleanup call did.
+spec data Effect { before: Web, after: Web }
+
+// A call is quiet if it leaves the ledger and every link alone, and then it has no Effect.
+spec fn Heap.effect_since(self, before: Heap<T>) -> [Effect] {
+  is_quiet = identical(@ledger, before.ledger) and links_in(@cells) == links_in(before.cells)
+  if is_quiet { [] } else { [Effect { before: before.web(), after: @web() }] }
+}
+
+// The change in a slot's outside holders, apart from any that cleanup calls added or took away.
+spec fn Heap.holders_gained(self, before: Heap<T>, slot: Slot) -> Int {
+  own_holders(@web(), @effects, slot) - own_holders(before.web(), before.effects, slot)
+}
+
+spec fn own_holders(now: Web, effects: [Effect], slot: Slot) -> Int {
+  opaque
+
+  now.holders(slot)
+    - effects.sum(effect => effect.after.holders(slot) - effect.before.holders(slot))
+}
+
+spec fn Heap.keeps_holders(self, before: Heap<T>) -> Bool {
+  every slot: Slot { @holders_gained(before, slot) == 0 }
+}
+
+// The objects at positions start..end have been cleared, and no others have changed.
+spec fn has_cleared<T: Object>(
+  before: [Cell<T>],
+  cells: [Cell<T>],
+  ledger: Ledger,
+  start: Int,
+  end: Int,
+) -> Bool {
+  cells.size == before.size and ledger.capacity() == before.size and every slot, was in before {
+    if start <= ledger.position(u32(slot)) < end {
+      cells[slot].value is none and cells[slot].version == was.version + 1
+    } else {
+      identical(cells[slot], was)
+    }
+  }
+}
+
 spec fn is_freed_or_marked<T: Object>(cells: [Cell<T>], ledger: Ledger, id: Id) -> Bool {
   version = version_at(cells, id.slot)
   id.version < version or (id.version == version and ledger.is_cleaned(id.slot))
@@ -33,6 +80,7 @@ internal spec fn Heap.suits_cleanup(self, before: Heap<T>) -> Bool {
   if before.is_busy {
     @is_busy
       and @called == before.called
+      and identical(@effects, before.effects)
       and @ledger.leaving == before.ledger.leaving
       and every slot: Slot {
         version_at(@cells, slot) == version_at(before.cells, slot)
@@ -44,7 +92,7 @@ internal spec fn Heap.suits_cleanup(self, before: Heap<T>) -> Bool {
 // Any of the earlier objects may have been freed, but the rest are in their zones, and any new ones
 // are young.
 spec fn Heap.follows(self, before: Heap<T>) -> Bool {
-  every slot: Slot {
+  @keeps_holders(before) and every slot: Slot {
     version_at(@cells, slot) >= version_at(before.cells, slot)
       and if version_at(@cells, slot) == version_at(before.cells, slot) {
         @ledger.stays(before.ledger, slot)
@@ -58,8 +106,10 @@ spec fn version_at<T: Object>(cells: [Cell<T>], slot: Slot) -> Int {
   if slot < cells.size { cells[slot].version } else { 0 }
 }
 
-spec fn links_in<T: Object>(cells: [Cell<T>]) -> [List<Slot>] {
-  cells.map(cell => if cell.value is some(value) { targets_of(value) } else { [] })
+spec fn links_in<T: Object>(cells: [Cell<T>]) -> [List<Slot>] { cells.map(cell => cell.targets()) }
+
+spec fn Cell.targets(self) -> [Slot] {
+  if @value is some(value) { targets_of(value) } else { [] }
 }
 
 spec fn targets_of<T: Object>(value: T) -> [Slot] { value.refs().map(link => link.id.slot) }

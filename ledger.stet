@@ -95,6 +95,11 @@ pub type Ledger {
     same_counts(old @headers, @headers)
   }
 
+  // Only these change which objects there are, or their counts.
+  claim every pub method except [add, increment, decrement, remove, remove_cleaned, retire_newest] {
+    @counts() == (old self).counts()
+  }
+
   // Only reusing a slot forgets that its cleanup call was made.
   claim every pub method except [add, separate] { stays_cleaned(old @headers, @headers) }
 

@@ -24,10 +24,14 @@ pub spec fn Ledger.slots(self, start: Int, end: Int) -> [Slot] {
   @order[start..end]
 }
 
-pub spec fn Ledger.web(self, links: [List<Slot>]) -> Web {
-  counts: [Int] =
-    @headers.map(header => if header.position < @size() { Int(header.count) } else { 0 })
-  Web { counts, links }
+pub spec fn Ledger.cleaned_slots(self) -> [Slot] { @slots(@start(:cleaned), @end(:cleaned)) }
+
+spec fn Ledger.live_count(self, slot: Slot) -> Int { @entry(slot)?.count else 0 }
+
+pub spec fn Ledger.web(self, links: [List<Slot>]) -> Web { Web { counts: @counts(), links } }
+
+spec fn Ledger.counts(self) -> [Int] {
+  @headers.map(header => if header.position < @size() { Int(header.count) } else { 0 })
 }
 
 pub spec fn Ledger.keeps_others(self, before: Ledger, changed: Slot) -> Bool {
@@ -87,10 +91,29 @@ pub spec fn Ledger.same_objects(self, before: Ledger) -> Bool {
     }
 }
 
-// The same, and the objects in the cleaned zone haven't changed at all.
-pub spec fn Ledger.has_only_released(self, before: Ledger) -> Bool {
-  @same_objects(before) and every slot, header in before.headers {
-    if before.zone(slot) == :cleaned { @headers[slot] == header }
+// The same, and each count has gone down by one for each time that it's among the targets.
+pub spec fn Ledger.has_released(self, before: Ledger, targets: [Slot]) -> Bool {
+  @same_objects(before) and every slot: Slot {
+    @live_count(slot) == before.live_count(slot) - targets.count_of(slot)
+  }
+}
+
+// The same for the links from some sources, and then some more targets, except that the objects in
+// the cleaned zone haven't changed at all.
+pub spec fn Ledger.has_released_outside_cleaned(
+  self,
+  before: Ledger,
+  seen: Web,
+  sources: [Slot],
+  targets: [Slot],
+) -> Bool {
+  @same_objects(before) and every slot: Slot {
+    if before.zone(slot) == :cleaned {
+      @headers[slot] == before.headers[slot]
+    } else {
+      @live_count(slot)
+        == before.live_count(slot) - seen.links_from(sources, slot) - targets.count_of(slot)
+    }
   }
 }
 

@@ -62,7 +62,7 @@ fn count_inside_links(
       spec visited = visited + [target]
     })
 
-    prove visited == seen.targets(slot)
+    prove visited == graph.links()[slot]
   }
 }
 
@@ -130,7 +130,7 @@ fn mark_unreachable(
         }
       })
 
-      prove visited == seen.targets(slot)
+      prove visited == graph.links()[slot]
     }
   }
 

@@ -23,6 +23,13 @@ pub spec fn Web.remainder(self, group: [Slot], slot: Slot) -> Int {
   @count(slot) - @links_from(group, slot)
 }
 
+// The number of references to a slot that aren't links from any object.
+pub spec fn Web.holders(self, slot: Slot) -> Int { @count(slot) - links_to(@links, slot) }
+
+pub spec fn links_to(links: [List<Slot>], slot: Slot) -> Int {
+  links.sum(targets => targets.count_of(slot))
+}
+
 pub spec data Path { slots: List<Slot> }
 
 // The path starts at an object that's held from outside the group, and follows links inside it.
