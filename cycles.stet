@@ -6,7 +6,7 @@
 
 pub module
 
-part freeing, heap_terms
+part freeing, heap_terms, proofs/heap_lemmas
 
 import ./ledger { Graph, Ledger, Slot, Zone }
 import ./schedule as scheduling
@@ -111,7 +111,10 @@ pub fn Heap.size(self) -> Size { @ledger.size() }
 // first, and may make cleanup calls.
 pub fn Heap.insert(edit self, take value: T) -> Ref {
   claim @has(result.id) and @count(result.id) == 1 and identical(@get(result.id), value)
+  claim not (old self).has(result.id) and @calls_for(result.id) == 0
   claim @suits_cleanup(old self)
+    and @owes_no_calls(old self)
+    and @spares(old self, (old self).web())
 
   // The new object has one outside holder, and the value's own Refs are no longer outside.
   claim every slot: Slot {
@@ -162,6 +165,10 @@ pub fn Heap.get(self, id: Id) -> edit T {
 // Returns the number of references to an object, from inside the heap and out.
 pub fn Heap.count(self, id: Id) -> Size {
   require @has(id)
+  claim result == @web().count(id.slot)
+
+  // An object is freed as soon as its last reference has gone.
+  claim @is_busy or result > 0
 
   @ledger.count(id.slot)
 }
@@ -170,7 +177,7 @@ pub fn Heap.count(self, id: Id) -> Size {
 pub fn Heap.retain(edit self, id: Id) -> Ref {
   require @has(id)
   claim result.id == id and @count(id) == (old self).count(id) + 1
-  claim @suits_cleanup(old self) and identical(@cells, old @cells)
+  claim @suits_cleanup(old self) and @owes_no_calls(old self) and identical(@cells, old @cells)
   claim every slot: Slot { @holders_gained(old self, slot) == Int(slot == id.slot) }
 
   @ledger.increment(id.slot)
@@ -181,32 +188,38 @@ pub fn Heap.retain(edit self, id: Id) -> Ref {
 // links.
 pub fn Heap.release(edit self, take reference: Ref) {
   require @has(reference.id)
-  claim @suits_cleanup(old self)
+  claim @suits_cleanup(old self) and @owes_no_calls(old self)
+  claim @spares(old self, (old self).web().without_holder(reference.id.slot))
   claim every slot: Slot {
     @holders_gained(old self, slot) == -Int(slot == reference.id.slot)
   }
 
   @ledger.decrement(reference.id.slot)
+  spec released = (old self).web().without_holder(reference.id.slot)
+  prove identical(@web(), released)
 
   // Inside a cleanup call, the work is left to whoever made that call.
   if @is_busy or not @ledger.has_dying() { return }
   @is_busy = true
   @free_dying()
   @is_busy = false
+  proof freeing_spares(old self, self, released)
 }
 
 // Takes a generation and the younger ones as a group, and cleans up and frees the objects in it
 // that no outside holder can reach. A link from an older object counts as an outside holder. Inside
 // a cleanup call, this checks nothing.
 pub fn Heap.collect(edit self, generation: Generation = :oldest) -> Report {
-  claim @suits_cleanup(old self) and @calls_only_grew(old self)
+  claim @suits_cleanup(old self) and @owes_no_calls(old self)
 
-  // Every count is as exact as it was.
-  claim @keeps_holders(old self)
+  // All that an outside holder reaches survives, and every count is as exact as it was.
+  claim @spares(old self, (old self).web()) and @keeps_holders(old self)
 
-  // Each object in the group that no outside holder reaches has had its cleanup call.
+  // The rest of the group gets its cleanup calls, and is freed if those are quiet.
   claim every id: Id {
-    if not old @is_busy and (old self).is_lost(id, generation) { @calls_for(id) == 1 }
+    if not old @is_busy and (old self).is_lost(id, generation) {
+      @calls_for(id) == 1 and not (@is_quiet_since(old self) and @has(id))
+    }
   }
 
   if @is_busy { return Report {} }
@@ -217,8 +230,10 @@ pub fn Heap.collect(edit self, generation: Generation = :oldest) -> Report {
   reachable = @condemn_unreachable(start, survivors)
   @clean_up_condemned()
   revived = @free_unless_revived(survivors)
+  prove @has_only_freed(old self)
   @free_any_dying()  // The garbage may have held the last reference to an older object.
   @history.record(generation, end - start, @ledger.end(:oldest))
   @is_busy = false
+  proof freeing_spares(old self, self, (old self).web())
   Report { checked: end - start, unreachable: end - start - reachable, revived }
 }

@@ -13,6 +13,8 @@ fn Heap.condemn_unreachable(edit self, start: Size, survivors: Zone) -> Size {
     (@ledger.zone(slot) == :condemned) == (group.has(slot) and not @web().reaches(group, slot))
   }
 
+  claim @web().is_garbage(@ledger.suspects())
+
   reachable = @promote_reachable(start, @size(), survivors)
   @ledger.condemn_rest()
   reachable
@@ -21,7 +23,7 @@ fn Heap.condemn_unreachable(edit self, start: Size, survivors: Zone) -> Size {
 // Moves the reachable objects of a group to an older zone, and returns how many there were.
 fn Heap.promote_reachable(edit self, start: Size, end: Size, zone: Zone) -> Size {
   proved require @is_busy and @ledger.is_settled()
-  claim identical(@web(), (old self).web())
+  claim @same_objects(old self)
 
   boundary = @ledger.separate(Links { cells: @cells }, start, end)
   @ledger.promote(zone, boundary)
@@ -31,14 +33,17 @@ fn Heap.promote_reachable(edit self, start: Size, end: Size, zone: Zone) -> Size
 fn Heap.clean_up_condemned(edit self) {
   proved require @is_busy and @ledger.is_settled() and @ledger.cleaned_are_marked()
   claim @is_busy and @ledger.is_settled() and @ledger.cleaned_are_marked()
-  claim @calls_only_grew(old self) and @keeps_holders(old self)
+  claim @owes_no_calls(old self) and @keeps_holders(old self)
   claim every id: Id {
     if (old self).is_condemned(id) { @calls_for(id) == 1 }
   }
 
+  claim @has_only_marked_suspects(old self) and @ledger.start(:condemned) == @ledger.end(:condemned)
+
   while @ledger.next_condemned() is some(slot) {
     invariant @is_busy and @ledger.is_settled() and @ledger.cleaned_are_marked()
-    invariant @calls_only_grew(old self) and @keeps_holders(old self)
+    invariant @owes_no_calls(old self) and @keeps_holders(old self)
+    invariant @has_only_marked_suspects(old self)
     invariant every id: Id {
       if (old self).is_condemned(id) { @is_condemned(id) or @calls_for(id) == 1 }
     }
@@ -55,7 +60,10 @@ fn Heap.free_unless_revived(edit self, survivors: Zone) -> Size {
   spec suspects = (old @ledger).cleaned_slots()
 
   claim @is_busy and @ledger.leaving is none and @ledger.has_no_garbage_zones()
-  claim @called == old @called and @keeps_holders(old self)
+  claim @called == old @called and @keeps_holders(old self) and @keeps_links(old self)
+  claim if (old self).web().is_garbage(suspects) {
+    every slot in suspects { @ledger.zone(slot) is none }
+  }
 
   // Whatever can be reached again is spared, and the rest of the garbage is freed.
   claim every id: Id {
@@ -63,7 +71,16 @@ fn Heap.free_unless_revived(edit self, survivors: Zone) -> Size {
     @has(id) == ((old self).has(id) and not is_still_lost)
   }
 
+  spec seen = @web()
+  proof if seen.is_garbage(suspects) {
+    web.closed_off_is_unreached(seen, suspects, SpecSet.of(suspects))
+  }
+
   revived = @promote_reachable(@ledger.start(:cleaned), @ledger.end(:cleaned), survivors)
+  prove every slot: Slot {
+    (@ledger.zone(slot) == :cleaned) == (suspects.has(slot) and not seen.reaches(suspects, slot))
+  }
+
   @free_cleaned()
   revived
 }
@@ -75,7 +92,7 @@ fn Heap.free_cleaned(edit self) {
   proved require @is_busy and @ledger.is_settled() and @ledger.cleaned_are_marked()
   proved require seen.is_garbage(garbage)
   claim @is_busy and @ledger.leaving is none and @ledger.has_no_garbage_zones()
-  claim @called == old @called and @keeps_holders(old self)
+  claim @called == old @called and @keeps_holders(old self) and @keeps_links(old self)
   claim every id: Id {
     @has(id) == ((old self).has(id) and (old @ledger).zone(id.slot) != :cleaned)
   }
@@ -121,10 +138,11 @@ inline fn Heap.free_any_dying(edit self) {
 
 fn Heap.free_dying(edit self) {
   proved require @is_busy and @ledger.leaving is none
-  claim @is_busy and @ledger.is_settled() and @follows(old self)
+  claim @is_busy and @ledger.is_settled() and @follows(old self) and @has_only_freed(old self)
 
   while @ledger.next_dying() is some(slot) {
     invariant @is_busy and @ledger.leaving is none and @follows(old self)
+    invariant @has_only_freed(old self)
 
     // Another object's cleanup call may have retained this one by now, and so may its own.
     if @ledger.count(slot) == 0 { @clean_up_once(slot) }
@@ -136,6 +154,7 @@ inline fn Heap.free(edit self, slot: Slot) {
   proved require @is_busy and @ledger.leaving == slot and @ledger.count(slot) == 0
   proved require @ledger.is_cleaned(slot)
   claim @is_busy and @ledger.leaving is none and @follows(old self)
+  claim @called == old @called and @keeps_links(old self) and @ledger.zone(slot) is none
 
   spec var visited: List<Slot> = []
   edit cell = @cells[slot]
@@ -160,6 +179,12 @@ fn Heap.clean_up_once(edit self, slot: Slot) {
   proved require @ledger.count(slot) == 0 or @ledger.zone(slot) == :cleaned
   claim @is_busy and @ledger.leaving == old @ledger.leaving and @follows(old self)
   claim @ledger.zone(slot) == (old @ledger).zone(slot) and @ledger.is_cleaned(slot)
+  claim @effects.size >= old @effects.size
+  claim if @is_quiet_since(old self) {
+    identical(@effects, old @effects)
+      and @same_objects(old self)
+      and @ledger.has_only_marked(old @ledger, slot)
+  }
 
   if not @ledger.mark_cleaned(slot) { return }
   id = Id { slot, version: @cells[slot].version }

@@ -18,8 +18,63 @@ spec fn Heap.is_lost(self, id: Id, generation: Generation) -> Bool {
 spec fn Heap.is_condemned(self, id: Id) -> Bool { @has(id) and @ledger.zone(id.slot) == :condemned }
 spec fn Heap.calls_for(self, id: Id) -> Int { @called.count_of(id) }
 
-spec fn Heap.calls_only_grew(self, before: Heap<T>) -> Bool {
-  every id: Id { @calls_for(id) >= before.calls_for(id) }
+// Nothing has been freed without its cleanup call, and no call has been forgotten.
+spec fn Heap.owes_no_calls(self, before: Heap<T>) -> Bool {
+  every id: Id {
+    @calls_for(id) >= before.calls_for(id)
+      and (@has(id) or not before.has(id) or @calls_for(id) == 1)
+  }
+}
+
+// No cleanup call has changed the ledger or a link. One may have changed anything else.
+spec fn Heap.is_quiet_since(self, before: Heap<T>) -> Bool { @effects.size == before.effects.size }
+
+// If the cleanup calls were quiet, each object that an outside holder reached in `seen` is still
+// there, with the same links, and hasn't had a call since.
+spec fn Heap.spares(self, before: Heap<T>, seen: Web) -> Bool {
+  if @is_quiet_since(before) and seen.counts_all_links() {
+    every id: Id {
+      if before.has(id) and seen.reaches(before.group(:oldest), id.slot) {
+        @has(id)
+          and @web().targets(id.slot) == seen.targets(id.slot)
+          and @calls_for(id) == before.calls_for(id)
+      }
+    }
+  }
+}
+
+// No cleanup call has been made that changed anything, and no object has been added or relinked.
+spec fn Heap.keeps_links(self, before: Heap<T>) -> Bool {
+  identical(@effects, before.effects) and every id: Id {
+    if @has(id) {
+      before.has(id) and @web().targets(id.slot) == before.web().targets(id.slot)
+    }
+  }
+}
+
+// If the cleanup calls were quiet, each object has been either freed or left alone.
+spec fn Heap.has_only_freed(self, before: Heap<T>) -> Bool {
+  @effects.size >= before.effects.size
+    and if @is_quiet_since(before) {
+      @keeps_links(before) and every id: Id {
+        if @has(id) { @calls_for(id) == before.calls_for(id) }
+      }
+    }
+}
+
+// If the cleanup calls were quiet, the same garbage is there, and only it has had them.
+spec fn Heap.has_only_marked_suspects(self, before: Heap<T>) -> Bool {
+  @effects.size >= before.effects.size
+    and if @is_quiet_since(before) {
+      identical(@effects, before.effects)
+        and @same_objects(before)
+        and @ledger.suspects() == before.ledger.suspects()
+        and every id: Id {
+          if @has(id) and not @ledger.suspects().has(id.slot) {
+            @calls_for(id) == before.calls_for(id)
+          }
+        }
+    }
 }
 
 // The same objects are there, with the same counts and links.

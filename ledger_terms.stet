@@ -26,6 +26,16 @@ pub spec fn Ledger.slots(self, start: Int, end: Int) -> [Slot] {
 
 pub spec fn Ledger.cleaned_slots(self) -> [Slot] { @slots(@start(:cleaned), @end(:cleaned)) }
 
+// The garbage that a collection has found, whether or not it has been cleaned up yet.
+pub spec fn Ledger.suspects(self) -> [Slot] { @slots(@start(:cleaned), @end(:condemned)) }
+
+pub spec fn Ledger.has_only_marked(self, before: Ledger, slot: Slot) -> Bool {
+  @order == before.order
+    and @ends == before.ends
+    and @dying_size == before.dying_size
+    and @keeps_others(before, slot)
+}
+
 spec fn Ledger.live_count(self, slot: Slot) -> Int { @entry(slot)?.count else 0 }
 
 pub spec fn Ledger.web(self, links: [List<Slot>]) -> Web { Web { counts: @counts(), links } }

@@ -30,6 +30,17 @@ pub spec fn links_to(links: [List<Slot>], slot: Slot) -> Int {
   links.sum(targets => targets.count_of(slot))
 }
 
+// No object has more links to it than its count allows for. That's always so if each_link is right
+// and each Ref is from this heap, since a Ref can't be copied.
+pub spec fn Web.counts_all_links(self) -> Bool {
+  every slot: Slot { @holders(slot) >= 0 }
+}
+
+pub spec fn Web.without_holder(self, slot: Slot) -> Web {
+  if slot >= @counts.size { return self }
+  Web { counts: @counts.with_item_at(slot, @counts[slot] - 1), links: @links }
+}
+
 pub spec data Path { slots: List<Slot> }
 
 // The path starts at an object that's held from outside the group, and follows links inside it.

@@ -65,3 +65,47 @@ pub proof fn links_from_part(web: Web, part: [Slot], whole: [Slot], target: Slot
     links_from_part(web, part[..part.size - 1], whole.without(at), target)
   }
 }
+
+pub proof fn reached_keep_counts(before: Web, after: Web, all: [Slot]) {
+  require has_no_repeats(all), before.counts_all_links()
+  require every slot, targets in before.links {
+    targets.is_empty() or any each in all { each == slot }
+  }
+
+  require every slot: Slot { after.holders(slot) == before.holders(slot) }
+  require every slot: Slot {
+    if after.count(slot) > 0 { after.targets(slot) == before.targets(slot) }
+  }
+
+  claim every slot: Slot {
+    if before.reaches(all, slot) { after.count(slot) > 0 }
+  }
+
+  prove every slot in all { before.remainder(all, slot) == before.holders(slot) } by {
+    links_from_all(before, all, slot)
+  }
+
+  closed_off_is_unreached(before, all, SpecSet.of(all).filter(slot => after.count(slot) <= 0))
+}
+
+proof fn links_from_all(web: Web, all: [Slot], target: Slot) {
+  require has_no_repeats(all)
+  require every slot, targets in web.links {
+    targets.is_empty() or any each in all { each == slot }
+  }
+
+  decreases all.size
+  claim web.links_from(all, target) == links_to(web.links, target)
+
+  if all.last() is some(last) {
+    rest = all[..all.size - 1]
+    without_last = if last < web.links.size {
+      Web { ..web, links: web.links.with_item_at(last, []) }
+    } else {
+      web
+    }
+
+    links_from_all(without_last, rest, target)
+    prove without_last.links_from(rest, target) == web.links_from(rest, target)
+  }
+}
