@@ -37,7 +37,7 @@ pub trait Object: Owned {
   each_link(self, visit: fn(Ref))
 
   // The Refs that each_link visits, in order. Only proofs use this, so you can leave it out unless
-  // your own claims rely on the heap's.
+  // you prove something about code that changes the heap.
   spec refs(self) -> [Ref] { [] }
 
   // Runs before an object is freed, while it and all that it reaches are still whole. It runs at
@@ -101,6 +101,9 @@ pub type Heap<T: Object> {
   claim every pub method except [get] { @is_busy == old @is_busy }
 
 pub fn Heap.new(take host: T.Host, schedule: Schedule? = Schedule {}) -> Heap<T> {
+  claim not result.is_busy and result.web().counts_all_links()
+  claim every id: Id { not result.has(id) }
+
   Heap { host, schedule, cells: [], ledger: Ledger.new(), history: scheduling.History.new() }
 }
 
@@ -221,6 +224,8 @@ pub fn Heap.collect(edit self, generation: Generation = :oldest) -> Report {
       @calls_for(id) == 1 and not (@is_quiet_since(old self) and @has(id))
     }
   }
+
+  claim if not old @is_busy { result.checked == (old self).group(generation).size }
 
   if @is_busy { return Report {} }
   @is_busy = true

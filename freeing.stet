@@ -23,7 +23,17 @@ fn Heap.condemn_unreachable(edit self, start: Size, survivors: Zone) -> Size {
 // Moves the reachable objects of a group to an older zone, and returns how many there were.
 fn Heap.promote_reachable(edit self, start: Size, end: Size, zone: Zone) -> Size {
   proved require @is_busy and @ledger.is_settled()
-  claim @same_objects(old self)
+  proved require start <= end <= @size()
+  spec group = (old @ledger).slots(start, end)
+
+  claim @is_busy and @ledger.is_settled() and @same_objects(old self)
+  claim identical(self, Heap { ..old self, ledger: @ledger }) and start + result <= end
+  claim @ledger.has_promoted(old @ledger, start, start + result, end)
+  claim every slot in group {
+    (@ledger.position(slot) < start + result) == @web().reaches(group, slot)
+  }
+
+  claim @web().is_garbage(@ledger.slots(start + result, end))
 
   boundary = @ledger.separate(Links { cells: @cells }, start, end)
   @ledger.promote(zone, boundary)
@@ -62,7 +72,7 @@ fn Heap.free_unless_revived(edit self, survivors: Zone) -> Size {
   claim @is_busy and @ledger.leaving is none and @ledger.has_no_garbage_zones()
   claim @called == old @called and @keeps_holders(old self) and @keeps_links(old self)
   claim if (old self).web().is_garbage(suspects) {
-    every slot in suspects { @ledger.zone(slot) is none }
+    every id: Id { not (suspects.has(id.slot) and @has(id)) }
   }
 
   // Whatever can be reached again is spared, and the rest of the garbage is freed.
@@ -72,10 +82,7 @@ fn Heap.free_unless_revived(edit self, survivors: Zone) -> Size {
   }
 
   spec seen = @web()
-  proof if seen.is_garbage(suspects) {
-    web.closed_off_is_unreached(seen, suspects, SpecSet.of(suspects))
-  }
-
+  proof if seen.is_garbage(suspects) { web.garbage_is_unreached(seen, suspects) }
   revived = @promote_reachable(@ledger.start(:cleaned), @ledger.end(:cleaned), survivors)
   prove every slot: Slot {
     (@ledger.zone(slot) == :cleaned) == (suspects.has(slot) and not seen.reaches(suspects, slot))

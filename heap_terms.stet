@@ -6,7 +6,13 @@ spec fn Heap.web(self) -> Web { @ledger.web(links_in(@cells)) }
 
 // The slots of a generation and the younger ones.
 spec fn Heap.group(self, generation: Generation) -> [Slot] {
-  @ledger.slots(@ledger.start(zone_of(generation)), @size())
+  start = match generation {
+    :young => @ledger.start(:young)
+    :middle => @ledger.start(:middle)
+    :oldest => 0
+  }
+
+  @ledger.slots(start, @size())
 }
 
 // The object is in the group, and nothing outside the group leads to it.

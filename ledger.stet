@@ -147,7 +147,10 @@ pub fn Ledger.add(edit self) -> Slot {
 }
 
 // Makes a slot vacant. It crosses each later zone by changing places with that zone's last object.
-pub fn Ledger.remove(edit self, slot: Slot) {
+//
+// A method that has a `proved require` is `internal`. If it were `pub`, each user's release would
+// have to prove that, and with it most of the package's claims.
+internal fn Ledger.remove(edit self, slot: Slot) {
   proved require @leaving == slot
   claim @entry(slot) is none and @keeps_others(old self, slot) and @leaving is none
 
@@ -205,7 +208,7 @@ pub fn Ledger.mark_cleaned(edit self, slot: Slot) -> Bool {
 }
 
 // Makes all the cleaned slots vacant. Any young objects, which cleanup calls made, fill the gap.
-pub fn Ledger.remove_cleaned(edit self) {
+internal fn Ledger.remove_cleaned(edit self) {
   require @end(:cleaned) == @end(:condemned)
   proved require every slot: Slot {
     if @zone(slot) == :cleaned { not @is_dying(slot) }
@@ -236,7 +239,7 @@ pub fn Ledger.remove_cleaned(edit self) {
 }
 
 // Takes back the slot that `add` has just returned, and never offers it again.
-pub fn Ledger.retire_newest(edit self) {
+internal fn Ledger.retire_newest(edit self) {
   require @start(:young) < @size()
   proved require not @is_dying(@slot_at(@size() - 1))
   spec newest = (old self).slot_at((old self).size() - 1)
@@ -285,7 +288,7 @@ pub fn Ledger.decrement(edit self, slot: Slot) {
 pub fn Ledger.has_dying(self) -> Bool { @dying_size > 0 }
 
 // The caller has to pass the slot on to either `remove` or `revive`.
-pub fn Ledger.next_dying(edit self) -> Slot? {
+internal fn Ledger.next_dying(edit self) -> Slot? {
   proved require @leaving is none
   claim @leaving == result and (result is none) == not (old self).has_dying()
   claim if result is none { not @has_dying() }
@@ -300,7 +303,7 @@ pub fn Ledger.next_dying(edit self) -> Slot? {
   slot
 }
 
-pub fn Ledger.revive(edit self, slot: Slot) {
+internal fn Ledger.revive(edit self, slot: Slot) {
   proved require @leaving == slot and @count(slot) > 0
   claim @leaving is none and every other: Slot { @entry(other) == (old self).entry(other) }
 

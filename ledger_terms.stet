@@ -36,6 +36,16 @@ pub spec fn Ledger.has_only_marked(self, before: Ledger, slot: Slot) -> Bool {
     and @keeps_others(before, slot)
 }
 
+// The objects at start..end have only changed places, and the older zones now end at the boundary.
+pub spec fn Ledger.has_promoted(self, before: Ledger, start: Int, boundary: Int, end: Int) -> Bool {
+  same_records(before.headers, @headers)
+    and moved_within(before.headers, @headers, start, end)
+    and @end(:middle) == boundary
+    and @size() == before.size()
+    and @end(:cleaned) == max(before.end(:cleaned), boundary)
+    and @end(:condemned) == max(before.end(:condemned), boundary)
+}
+
 spec fn Ledger.live_count(self, slot: Slot) -> Int { @entry(slot)?.count else 0 }
 
 pub spec fn Ledger.web(self, links: [List<Slot>]) -> Web { Web { counts: @counts(), links } }

@@ -12,7 +12,7 @@ const passed_over: u32 = max_slots
 // Moves the objects that have an outside holder, and all that they reach, to the front of the group
 // start..end. Returns the position where the rest begin. No object may be dying, since that uses
 // its scratch word.
-pub fn Ledger.separate(edit self, graph: any Graph, start: Size, end: Size) -> Size {
+internal fn Ledger.separate(edit self, graph: any Graph, start: Size, end: Size) -> Size {
   require start <= end <= @size(), @dying_size == 0
   proved require @leaving is none
   spec seen = (old self).web(graph.links())

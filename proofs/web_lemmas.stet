@@ -54,6 +54,13 @@ pub proof fn closed_off_is_unreached(web: Web, group: [Slot], lost: SpecSet<Slot
   }
 }
 
+pub proof fn garbage_is_unreached(web: Web, slots: [Slot]) {
+  require web.is_garbage(slots)
+  claim every slot: Slot { not web.reaches(slots, slot) }
+
+  closed_off_is_unreached(web, slots, SpecSet.of(slots))
+}
+
 // Sources that have no link to the target make no difference, and nor does their order.
 pub proof fn links_from_part(web: Web, part: [Slot], whole: [Slot], target: Slot) {
   require has_no_repeats(part), has_no_repeats(whole), every slot in part { whole.has(slot) }
