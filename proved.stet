@@ -1,5 +1,6 @@
 // A generic function is proved for the types that it's given. So this file gives the heap a type
 // with any number of links, whose cleanup calls follow any script. Users can't import it.
+import ./bench/shapes
 import ./cycles { Generation, Heap, Id, Object, Ref, Schedule }
 
 pub data Node { links: List<Ref> }
@@ -47,4 +48,12 @@ pub fn follow_script(edit heap: Heap<Node>) {
       :stop => return
     }
   }
+}
+
+// The heap needs no memory to collect or to free, if the user's own code needs none.
+pub fn release_and_collect(edit heap: Heap<shapes.Node>, take root: Ref, generation: Generation) {
+  claim never allocates
+
+  heap.release(root)
+  _ = heap.collect(generation)
 }
