@@ -84,6 +84,8 @@ fn Heap.free_unless_revived(edit self, survivors: Zone) -> Size {
   spec seen = @web()
   proof if seen.is_garbage(suspects) { web.garbage_is_unreached(seen, suspects) }
   revived = @promote_reachable(@ledger.start(:cleaned), @ledger.end(:cleaned), survivors)
+
+  // Just the objects that are still lost are left in the zone that's about to be freed.
   prove every slot: Slot {
     (@ledger.zone(slot) == :cleaned) == (suspects.has(slot) and not seen.reaches(suspects, slot))
   }

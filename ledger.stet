@@ -222,6 +222,7 @@ internal fn Ledger.remove_cleaned(edit self) {
   end = @end(:cleaned)
   size = @size()
   for offset in 0..min(end - start, size - end) {
+    // The first `offset` cleaned objects have changed places with as many of the last young ones.
     invariant positions_agree(@order, @headers) and only_moved(old @headers, @headers)
     invariant @order.size == old @order.size
     invariant every slot, header in old @headers {

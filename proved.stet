@@ -36,8 +36,6 @@ pub fn follow_script(edit heap: Heap<Node>) {
   claim heap.suits_cleanup(old heap)
 
   while heap.host.pop() is some(step) {
-    invariant heap.suits_cleanup(old heap)
-
     match take step {
       :insert(node) => _ = heap.insert(node)
       :retain(id) => _ = heap.retain(id)

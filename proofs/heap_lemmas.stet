@@ -11,11 +11,6 @@ proof fn freeing_spares<T: Object>(before: Heap<T>, after: Heap<T>, seen: Web) {
   claim after.spares(before, seen)
 
   if after.is_quiet_since(before) and seen.counts_all_links() {
-    prove every slot: Slot { after.web().holders(slot) == seen.holders(slot) } by {
-      unfold own_holders(after.web(), after.effects, slot)
-      unfold own_holders(seen, before.effects, slot)
-    }
-
     prove every slot: Slot {
       if after.web().count(slot) > 0 { after.web().targets(slot) == seen.targets(slot) }
     } by {

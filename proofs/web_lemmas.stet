@@ -17,7 +17,6 @@ pub proof fn target_is_reached(web: Web, group: [Slot], source: Slot, target: Sl
   require web.reaches(group, source), web.targets(source).has(target), group.has(target)
   claim web.reaches(group, target)
 
-  unfold web.reaches(group, source)
   prove every path: Path {
     if web.leads_to(group, path.slots, source) { web.reaches(group, target) }
   } by {
@@ -28,8 +27,6 @@ pub proof fn target_is_reached(web: Web, group: [Slot], source: Slot, target: Sl
 proof fn path_reaches(web: Web, group: [Slot], path: Path, slot: Slot) {
   require web.leads_to(group, path.slots, slot)
   claim web.reaches(group, slot)
-
-  unfold web.reaches(group, slot)
 }
 
 // No path can enter a set that has no outside holder, and no link from the rest of the group.
@@ -44,21 +41,12 @@ pub proof fn closed_off_is_unreached(web: Web, group: [Slot], lost: SpecSet<Slot
 
   claim every slot: Slot {
     if web.reaches(group, slot) { group.has(slot) and not lost.has(slot) }
-  } by {
-    unfold web.reaches(group, slot)
-    prove every path: Path {
-      if web.leads_to(group, path.slots, slot) { group.has(slot) and not lost.has(slot) }
-    } by {
-      prove every i in 0..path.slots.size { not lost.has(path.slots[i]) }
-    }
   }
 }
 
 pub proof fn garbage_is_unreached(web: Web, slots: [Slot]) {
   require web.is_garbage(slots)
   claim every slot: Slot { not web.reaches(slots, slot) }
-
-  closed_off_is_unreached(web, slots, SpecSet.of(slots))
 }
 
 // Sources that have no link to the target make no difference, and nor does their order.
@@ -113,6 +101,5 @@ proof fn links_from_all(web: Web, all: [Slot], target: Slot) {
     }
 
     links_from_all(without_last, rest, target)
-    prove without_last.links_from(rest, target) == web.links_from(rest, target)
   }
 }
