@@ -45,7 +45,7 @@ fn Heap.clean_up_condemned(edit self) {
   claim @is_busy and @ledger.is_settled() and @ledger.cleaned_are_marked()
   claim @owes_no_calls(old self) and @keeps_holders(old self)
   claim every id: Id {
-    if (old self).is_condemned(id) { @calls_for(id) == 1 }
+    if (old self).is_condemned(id) { @calls_for(id) == 1 and @is_suspect_or_freed(id) }
   }
 
   claim @has_only_marked_suspects(old self) and @ledger.start(:condemned) == @ledger.end(:condemned)
@@ -55,7 +55,9 @@ fn Heap.clean_up_condemned(edit self) {
     invariant @owes_no_calls(old self) and @keeps_holders(old self)
     invariant @has_only_marked_suspects(old self)
     invariant every id: Id {
-      if (old self).is_condemned(id) { @is_condemned(id) or @calls_for(id) == 1 }
+      if (old self).is_condemned(id) {
+        (@is_condemned(id) or @calls_for(id) == 1) and @is_suspect_or_freed(id)
+      }
     }
 
     @clean_up_once(slot)

@@ -24,6 +24,12 @@ spec fn Heap.is_lost(self, id: Id, generation: Generation) -> Bool {
 spec fn Heap.is_condemned(self, id: Id) -> Bool { @has(id) and @ledger.zone(id.slot) == :condemned }
 spec fn Heap.calls_for(self, id: Id) -> Int { @called.count_of(id) }
 
+spec fn Heap.is_suspect_or_freed(self, id: Id) -> Bool {
+  zone = @ledger.zone(id.slot)
+  version_at(@cells, id.slot) > id.version
+    or (@has(id) and (zone == :cleaned or zone == :condemned))
+}
+
 // Nothing has been freed without its cleanup call, and no call has been forgotten.
 spec fn Heap.owes_no_calls(self, before: Heap<T>) -> Bool {
   every id: Id {
