@@ -1,4 +1,4 @@
-import cycles { Heap, Id, Schedule }
+import cycles { Generation, Heap, Id, Schedule }
 import ./nodes { Journal, Node, add, add_chain, add_ring, new_heap }
 
 // Loses one-object rings until the object is freed, and returns how many were inserted.
@@ -43,6 +43,19 @@ test "lost cycles don't pile up" {
     ring = add_ring(edit heap, 1)
     heap.release(ring)
     expect heap.size() <= 10
+  }
+}
+
+test "lost cycles don't pile up if the host asks for a partial collection in each frame" {
+  generation = each(Generation.young, Generation.middle)
+  var heap = Heap<Node>.new(Journal {})
+  for _ in 0..500 {
+    scene = add_ring(edit heap, 100)
+    _ = heap.collect(generation)
+    heap.release(scene)
+
+    // A full collection is due after about 11 times 11 frames.
+    expect heap.size() <= 150 * 100
   }
 }
 
