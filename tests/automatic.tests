@@ -59,6 +59,41 @@ test "lost cycles don't pile up if the host asks for a partial collection in eac
   }
 }
 
+type Few = Int where 1 <= it <= 6
+
+// Loses a ring that has survived one collection, and then returns how many inserts it takes to free
+// it. The host goes through the turns again and again, and asks for each one's collections.
+fn inserts_to_free(schedule: Schedule, survived: Generation, turns: [List<Generation>]) -> Int {
+  var heap = new_heap(schedule), inserts = 0
+  first = add_ring(edit heap, 1)
+  id = first.id
+  _ = heap.collect(survived)
+  heap.release(first)
+  while heap.has(id) and inserts < 1000 {
+    ring = add_ring(edit heap, 1)
+    heap.release(ring)
+    for generation in turns[inserts % turns.size] { _ = heap.collect(generation) }
+    inserts += 1
+  }
+
+  inserts
+}
+
+test "asking for collections never keeps a lost cycle longer" (
+  young_limit: Few,
+  ratio: Few,
+  survived: Generation,
+  requests: List<List<Bool>>,
+) {
+  schedule = Schedule { young_limit, ratio }
+  var turns =
+    requests.map(turn => turn.map(is_young => if is_young { Generation.young } else { :middle }))
+
+  turns.push([])
+  unasked = inserts_to_free(schedule, survived, [[]])
+  expect unasked < 1000 and inserts_to_free(schedule, survived, turns) <= unasked
+}
+
 test "old garbage is found in the end, even if nothing else grows old" {
   var heap = new_heap(Schedule { young_limit: 10 })
   old_ring = add_ring(edit heap, 200)
