@@ -16,7 +16,7 @@
 3. Every surviving count is exactly the number of references to its object.
 4. No object's cleanup call runs twice.
 5. If a cleanup call makes an object reachable again, it and everything it reaches are spared.
-6. Young objects are checked most often.
+6. Young objects are checked most often, and asking for that never stops the older ones being checked.
 7. A collection needs one word of scratch space per object, whatever shape the links have.
 
 ## Other rules
@@ -34,5 +34,5 @@
 - A report counts only the group. It leaves out older objects that were freed because the garbage
   held their last references.
 - Only an insert starts a collection by itself, and young objects that have been freed don't count
-  toward it. A collection that you ask for counts in the schedule like any other.
+  toward it.
 - Dropping a heap makes no cleanup calls. To have them, release your references and collect first.

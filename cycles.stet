@@ -125,7 +125,7 @@ pub fn Heap.insert(edit self, take value: T) -> Ref {
       == Int(slot == result.id.slot) - targets_of(value).count_of(slot)
   }
 
-  if @schedule is some(schedule) and @size() - @ledger.start(:young) >= schedule.young_limit {
+  if @schedule is some(schedule) and @history.is_due(schedule, @size() - @ledger.start(:young)) {
     _ = @collect(@history.next(schedule, @ledger.end(:oldest)))
   }
 
@@ -229,6 +229,10 @@ pub fn Heap.collect(edit self, generation: Generation = :oldest) -> Report {
 
   if @is_busy { return Report {} }
   @is_busy = true
+  if @schedule is some(schedule) {
+    @history.take_turn(schedule, generation, @ledger.end(:oldest))
+  }
+
   survivors = zone_for_survivors(generation)
   start = @ledger.start(zone_of(generation))
   end = @size()

@@ -19,6 +19,7 @@ data Model {
   kept: List<Int> = [],
   runs_since_full: List<Run> = [],
   oldest_after_full: Int = 0,
+  has_missed_a_turn: Bool = false,
 }
 
 data Run { age: Int, checked: Int }
@@ -79,15 +80,27 @@ fn Model.number_of_age(self, age: Int) -> Int {
   @objects.count(object => object.is_alive and object.age == age)
 }
 
-// Follows "When it collects" in README.md.
-fn Model.collect_if_due(edit self, schedule: Schedule) {
-  if @number_of_age(0) < schedule.young_limit { return }
+// These three follow "When it collects" in README.md. This one returns the age that a collection
+// should take, if it has to take at least some age.
+fn Model.age_to_collect(self, schedule: Schedule, at_least: Int) -> Int {
   runs = @runs_since_full
   young_runs = runs.size - 1 - (runs.find_last_where(run => run.age == 1) else -1)
+  if at_least == 0 and young_runs < schedule.ratio and not @has_missed_a_turn { return 0 }
   oldest = @number_of_age(2)
   is_full_due = runs.count(run => run.age == 1) >= schedule.ratio
     and (oldest >= @oldest_after_full * 3 / 2 or runs.sum(run => run.checked) >= 8 * oldest)
-  _ = @collect(if young_runs < schedule.ratio { 0 } else if is_full_due { 2 } else { 1 })
+  if is_full_due { 2 } else { 1 }
+}
+
+fn Model.collect_if_due(edit self, schedule: Schedule) {
+  if @number_of_age(0) < schedule.young_limit and not @has_missed_a_turn { return }
+  _ = @collect(@age_to_collect(schedule, 0))
+  @has_missed_a_turn = false
+}
+
+fn Model.collect_on_request(edit self, schedule: Schedule?, age: Int) -> Report {
+  @has_missed_a_turn = schedule is some(rules) and age < @age_to_collect(rules, age)
+  @collect(age)
 }
 
 // A step's numbers pick from the roots, or from the objects that are alive.
@@ -140,7 +153,10 @@ fn Pair.apply(edit self, step: Step) {
       for reference in take replace(edit @heap.host.kept, []) { @heap.release(reference) }
       @model.kept = []
     }
-    :collect(generation) => expect @heap.collect(generation) == @model.collect(Int(generation))
+    :collect(generation) => {
+      expected = @model.collect_on_request(@heap.schedule, Int(generation))
+      expect @heap.collect(generation) == expected
+    }
   }
 
   @model.free_unreferenced()
@@ -195,7 +211,12 @@ test "they agree on when to collect, and on which generation" (seed: u32) {
   schedule = Schedule { young_limit: 1 + rng.below(3), ratio: 1 + rng.below(2) }
   var steps = long_run(edit rng)
 
-  // Frequent requests would leave the schedule nothing to do.
-  steps.retain(step => step is not :collect(_) or rng.chance(0.1))
+  // Frequent full collections would leave the schedule nothing to do.
+  rate = if rng.chance(0.5) { 0.1 } else { 1.0 }
+  steps.retain(step => match step {
+    :collect(generation) => rng.chance(if generation is :oldest { 0.1 } else { rate })
+    else => true
+  })
+
   expect_agreement(steps, schedule)
 }
