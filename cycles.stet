@@ -110,6 +110,10 @@ pub fn Heap.new(take host: T.Host, schedule: Schedule? = Schedule {}) -> Heap<T>
 // Returns the number of objects that haven't been freed.
 pub fn Heap.size(self) -> Size { @ledger.size() }
 
+fn Heap.sizes(self) -> scheduling.Sizes {
+  scheduling.Sizes { oldest: @ledger.end(:oldest), references: @ledger.references }
+}
+
 // Stores a new object, and returns the only reference to it. If a collection is due, that runs
 // first, and may make cleanup calls.
 pub fn Heap.insert(edit self, take value: T) -> Ref {
@@ -126,7 +130,7 @@ pub fn Heap.insert(edit self, take value: T) -> Ref {
   }
 
   if @schedule is some(schedule) and @history.is_due(schedule, @size() - @ledger.start(:young)) {
-    _ = @collect(@history.next(schedule, @ledger.end(:oldest)))
+    _ = @collect(@history.next(schedule, @sizes()))
   }
 
   spec before = self
@@ -229,9 +233,7 @@ pub fn Heap.collect(edit self, generation: Generation = :oldest) -> Report {
 
   if @is_busy { return Report {} }
   @is_busy = true
-  if @schedule is some(schedule) {
-    @history.take_turn(schedule, generation, @ledger.end(:oldest))
-  }
+  if @schedule is some(schedule) { @history.take_turn(schedule, generation, @sizes()) }
 
   survivors = zone_for_survivors(generation)
   start = @ledger.start(zone_of(generation))
@@ -241,7 +243,7 @@ pub fn Heap.collect(edit self, generation: Generation = :oldest) -> Report {
   revived = @free_unless_revived(survivors)
   prove @has_only_freed(old self)
   @free_any_dying()  // The garbage may have held the last reference to an older object.
-  @history.record(generation, end - start, @ledger.end(:oldest))
+  @history.record(generation, end - start, @sizes())
   @is_busy = false
   proof freeing_spares(old self, self, (old self).web())
   Report { checked: end - start, unreachable: end - start - reachable, revived }

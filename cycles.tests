@@ -1,5 +1,5 @@
 // These tests look inside the heap. Those in tests/ see only what a user does.
-import ./tests/nodes { add, add_ring, new_heap }
+import ./tests/nodes { add, add_ring, link, new_heap }
 
 test "a freed object isn't mistaken for the one that takes its slot" {
   var heap = new_heap()
@@ -23,6 +23,7 @@ test "a slot is retired before its version can wrap around" {
   heap.release(last)
   next = add(edit heap)
   expect next.id.slot == 1 and heap.size() == 1 and not heap.has(stale)
+  expect heap.ledger.references == 1
 }
 
 test "a collection drops the values that it frees" {
@@ -31,4 +32,20 @@ test "a collection drops the values that it frees" {
   heap.release(ring)
   _ = heap.collect()
   expect heap.cells.size == 3 and heap.cells.all(cell => cell.value is none)
+}
+
+test "the total of the counts follows each way of making and losing a reference" {
+  var heap = new_heap()
+  held = add(edit heap)
+  ring = add_ring(edit heap, 3)
+  link(edit heap, ring.id, held.id)
+  link(edit heap, ring.id, ring.id)
+  expect heap.ledger.references == 7
+
+  heap.release(ring)
+  expect heap.ledger.references == 6
+  _ = heap.collect()
+  expect heap.ledger.references == 1
+  heap.release(held)
+  expect heap.ledger.references == 0
 }

@@ -51,6 +51,9 @@ pub type Ledger {
   order: List<Slot> = [],
   ends: [Size; zone_count] = [0; zone_count],
 
+  // The sum of the objects' counts.
+  pub readonly references: Size = 0,
+
   // A stack of the objects whose counts have reached zero. It's threaded through their headers, so
   // that freeing a long chain needs neither recursion nor memory.
   dying_top: Slot = 0,
@@ -143,6 +146,7 @@ pub fn Ledger.add(edit self) -> Slot {
   slot = @order[position]
   @headers[slot] = header
   @ends[Int(Zone.young)] += 1
+  @references += 1
   slot
 }
 
@@ -221,6 +225,7 @@ internal fn Ledger.remove_cleaned(edit self) {
   start = @start(:cleaned)
   end = @end(:cleaned)
   size = @size()
+  @references -= @order[start..end].sum(slot => Int(@count(slot)))
   for offset in 0..min(end - start, size - end) {
     // The first `offset` cleaned objects have changed places with as many of the last young ones.
     invariant positions_agree(@order, @headers) and only_moved(old @headers, @headers)
@@ -252,6 +257,7 @@ internal fn Ledger.retire_newest(edit self) {
   swap_places(edit @order, edit @headers, @ends[Int(Zone.young)], @order.size - 1)
   _ = @order.pop()
   @headers[slot].position = retired
+  @references -= @count(slot)
 }
 
 fn swap_places(edit order: [Slot], edit headers: [Header], first: Int, second: Int) {
@@ -267,6 +273,7 @@ pub fn Ledger.increment(edit self, slot: Slot) {
   claim @zone(slot) == (old self).zone(slot) and @keeps_others(old self, slot)
 
   @headers[slot].count += 1
+  @references += 1
 }
 
 // Lowers a count. If that leaves it at zero, `next_dying` will return the slot.
@@ -276,6 +283,7 @@ pub fn Ledger.decrement(edit self, slot: Slot) {
   claim others_are_unchanged(old @headers, @headers, slot)
   claim @zone(slot) == (old self).zone(slot) and @keeps_others(old self, slot)
 
+  @references -= 1
   edit header = @headers[slot]
   header.count -= 1
   if header.count > 0 or header.is_dying { return }

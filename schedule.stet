@@ -17,12 +17,21 @@ pub data Schedule {
 // younger collections have checked this many times as many objects as it has.
 const work_per_oldest_object = 8
 
+// It also takes time for every link, and a few objects can have any number of those. So it waits
+// until the references have grown by half too, or the younger collections have checked one object
+// for this many of them. Few heaps have enough links for that to be the longer wait.
+const references_per_check = 8
+
+// What a full collection's time depends on: the objects in the oldest generation, and the
+// references to all objects, which are at least as many as the links.
+pub data Sizes { oldest: Size = 0, references: Size = 0 }
+
 // What has happened since the older generations were last collected.
 pub type History {
   young_runs: Size = 0,
   middle_runs: Size = 0,
   checked_since_full: Size = 0,
-  size_after_full: Size = 0,
+  after_full: Sizes = Sizes {},
 
   // A collection that the user asked for has taken the turn of an older one. Such requests empty
   // the young generation, so the older one can't wait for that to fill.
@@ -37,40 +46,44 @@ pub fn History.is_due(self, schedule: Schedule, young_size: Size) -> Bool {
 }
 
 // Returns the generation that the next automatic collection should take.
-pub fn History.next(self, schedule: Schedule, oldest_size: Size) -> Generation {
+pub fn History.next(self, schedule: Schedule, sizes: Sizes) -> Generation {
   claim (result is :young) == (@young_runs < schedule.ratio and not @is_behind)
   claim if result is :oldest { @middle_runs >= schedule.ratio }
 
   if @young_runs < schedule.ratio and not @is_behind { return :young }
-  if @is_time_for_full(schedule, oldest_size) { :oldest } else { :middle }
+  if @is_time_for_full(schedule, sizes) { :oldest } else { :middle }
 }
 
-fn History.is_time_for_full(self, schedule: Schedule, oldest_size: Size) -> Bool {
-  has_grown = oldest_size >= @size_after_full + @size_after_full / 2
-  has_waited = @checked_since_full >= oldest_size * work_per_oldest_object
-  @middle_runs >= schedule.ratio and (has_grown or has_waited)
+fn History.is_time_for_full(self, schedule: Schedule, sizes: Sizes) -> Bool {
+  can_afford_objects = has_grown(@after_full.oldest, sizes.oldest)
+    or @checked_since_full >= sizes.oldest * work_per_oldest_object
+  can_afford_links = has_grown(@after_full.references, sizes.references)
+    or @checked_since_full * references_per_check >= sizes.references
+  @middle_runs >= schedule.ratio and can_afford_objects and can_afford_links
 }
+
+fn has_grown(before: Size, now: Size) -> Bool { now >= before + before / 2 }
 
 // Notes that a collection is starting, and whether the schedule would have made it an older one.
-pub fn History.take_turn(edit self, schedule: Schedule, generation: Generation, oldest_size: Size) {
-  spec choice = (old self).next(schedule, oldest_size)
+pub fn History.take_turn(edit self, schedule: Schedule, generation: Generation, sizes: Sizes) {
+  spec choice = (old self).next(schedule, sizes)
 
   claim if generation == choice { not @is_behind }
-  claim if Int(generation) < Int(choice) { @next(schedule, oldest_size) == choice and @is_behind }
+  claim if Int(generation) < Int(choice) { @next(schedule, sizes) == choice and @is_behind }
 
   @is_behind = match generation {
-    :young => @next(schedule, oldest_size) is not :young
-    :middle => @is_time_for_full(schedule, oldest_size)
+    :young => @next(schedule, sizes) is not :young
+    :middle => @is_time_for_full(schedule, sizes)
     :oldest => false
   }
 }
 
-// Notes a collection, along with the size of the oldest generation after it.
-pub fn History.record(edit self, generation: Generation, checked: Size, oldest_size: Size) {
+// Notes a collection, along with the sizes after it.
+pub fn History.record(edit self, generation: Generation, checked: Size, sizes: Sizes) {
   // Older objects are never checked by two collections in a row, unless the user asks for that.
   claim if generation is not :young and not old @is_behind {
     every schedule: Schedule {
-      every size: Size { @next(schedule, size) is :young }
+      every later: Sizes { @next(schedule, later) is :young }
     }
   }
 
@@ -84,6 +97,6 @@ pub fn History.record(edit self, generation: Generation, checked: Size, oldest_s
       @middle_runs += 1
       @checked_since_full += checked
     }
-    :oldest => self = History { size_after_full: oldest_size }
+    :oldest => self = History { after_full: sizes }
   }
 }

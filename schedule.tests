@@ -1,8 +1,8 @@
 test "each generation is collected `ratio` times before the next" {
   var history = History.new(), initials = ""
   for _ in 0..10 {
-    generation = history.next(Schedule { ratio: 2 }, 0)
-    history.record(generation, 1, 0)
+    generation = history.next(Schedule { ratio: 2 }, Sizes {})
+    history.record(generation, 1, Sizes {})
     initials.add(generation.name.first_bytes(1))
   }
 
@@ -10,11 +10,20 @@ test "each generation is collected `ratio` times before the next" {
 }
 
 test "a full collection waits for growth, or for enough work by the others" {
-  var history = History { young_runs: 10, middle_runs: 10, size_after_full: 1000 }
+  var history = History { young_runs: 10, middle_runs: 10, after_full: Sizes { oldest: 1000 } }
   history.checked_since_full = 7999
-  expect history.next(Schedule {}, 1000) == :middle
-  expect history.next(Schedule {}, 1499) == :middle
-  expect history.next(Schedule {}, 1500) == :oldest
-  history.record(:young, 1, 1000)
-  expect history.next(Schedule {}, 1000) == :oldest
+  expect history.next(Schedule {}, Sizes { oldest: 1000 }) == :middle
+  expect history.next(Schedule {}, Sizes { oldest: 1499 }) == :middle
+  expect history.next(Schedule {}, Sizes { oldest: 1500 }) == :oldest
+  history.record(:young, 1, Sizes { oldest: 1000 })
+  expect history.next(Schedule {}, Sizes { oldest: 1000 }) == :oldest
+}
+
+test "it also waits for the references to grow, or for one check to every eight of them" {
+  var history = History { young_runs: 10, middle_runs: 10, after_full: Sizes { references: 8000 } }
+  history.checked_since_full = 999
+  expect history.next(Schedule {}, Sizes { references: 7992 }) == :oldest
+  expect history.next(Schedule {}, Sizes { references: 7993 }) == :middle
+  expect history.next(Schedule {}, Sizes { references: 11_999 }) == :middle
+  expect history.next(Schedule {}, Sizes { references: 12_000 }) == :oldest
 }

@@ -19,6 +19,7 @@ data Model {
   kept: List<Int> = [],
   runs_since_full: List<Run> = [],
   oldest_after_full: Int = 0,
+  references_after_full: Int = 0,
   has_missed_a_turn: Bool = false,
 }
 
@@ -69,6 +70,7 @@ fn Model.collect(edit self, age: Int) -> Report {
   if age == 2 {
     @runs_since_full = []
     @oldest_after_full = @number_of_age(2)
+    @references_after_full = @references_from_outside([]).size
   } else {
     @runs_since_full.push(Run { age, checked: group.size })
   }
@@ -87,8 +89,11 @@ fn Model.age_to_collect(self, schedule: Schedule, at_least: Int) -> Int {
   young_runs = runs.size - 1 - (runs.find_last_where(run => run.age == 1) else -1)
   if at_least == 0 and young_runs < schedule.ratio and not @has_missed_a_turn { return 0 }
   oldest = @number_of_age(2)
+  references = @references_from_outside([]).size
+  checked = runs.sum(run => run.checked)
   is_full_due = runs.count(run => run.age == 1) >= schedule.ratio
-    and (oldest >= @oldest_after_full * 3 / 2 or runs.sum(run => run.checked) >= 8 * oldest)
+    and (oldest >= @oldest_after_full * 3 / 2 or checked >= 8 * oldest)
+    and (references >= @references_after_full * 3 / 2 or 8 * checked >= references)
   if is_full_due { 2 } else { 1 }
 }
 
