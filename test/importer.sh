@@ -14,3 +14,8 @@ rm -f src/*.tests test/*
 sed -n '/^```stet$/,/^```$/{/^```/!p;}' "$package/README.md" > src/main.stet
 stet release
 test "$(out/main)" = "$(printf '0\n2\nhen egg')"
+
+# proved.stet has the most general cleanup call, so a user has to be able to write all that it does.
+sed 's#^import cycles#import local/cycles#' "$package/bench/shapes.stet" > src/shapes.stet
+sed -e 's#\./cycles#local/cycles#' -e 's#\./bench/#./#' "$package/proved.stet" > src/scripted.stet
+stet check src/scripted.stet
