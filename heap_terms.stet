@@ -142,8 +142,8 @@ spec fn is_freed_or_marked<T: Object>(cells: [Cell<T>], ledger: Ledger, id: Id) 
 }
 
 // If this began inside a cleanup call, it has freed nothing, moved no object to another zone, and
-// made no other cleanup call.
-internal spec fn Heap.suits_cleanup(self, before: Heap<T>) -> Bool {
+// made no other cleanup call. Users claim this of a cleanup call that the prover can't look inside.
+pub spec fn Heap.suits_cleanup(self, before: Heap<T>) -> Bool {
   if before.is_busy {
     @is_busy
       and @called == before.called
