@@ -8,6 +8,19 @@
 - **Who stores the counts?** The spec has the library's author counting references. Stet has no
   pointers, so the package stores the objects and their counts, and the author says when to add a
   reference and when to give one up.
+- **Should a heap refuse another heap's Refs and Ids?** Today it can't tell them from its own. Given
+  two new heaps, releasing one's first Ref in the other frees that one's first object, though it's
+  held. To refuse them, each heap would need a tag from its user or from the Random port, and each
+  Ref and Id would grow from 8 bytes to 12 or more.
+- **Should there be a slower mode that checks `each_link`?** A Ref that's visited twice can get a
+  held object freed with no warning. That can happen with an `each_link` that looks right, if two
+  objects share their Refs in a `Frozen`. Telling for sure would need an identity for each Ref.
+- **Should the schedule know what `each_link` costs?** It weighs objects and references, so a long
+  array of plain numbers is passed over by each full collection as if that were free. `Object` could
+  have an optional member that gives an object's weight.
+- **Should a collection go on until the garbage that its cleanup calls made is gone?** Today that's
+  left to a later one, and what it links to is reported as `revived`, though no holder reaches it.
+  Going on would never end if each cleanup call made more.
 
 ## Rules that must always hold
 1. An object that I hold from outside survives, along with everything it reaches. Only an object
@@ -16,7 +29,7 @@
 3. Every surviving count is exactly the number of references to its object.
 4. No object's cleanup call runs twice.
 5. If a cleanup call makes an object reachable again, it and everything it reaches are spared.
-6. Young objects are checked most often, and asking for that never stops the older ones being checked.
+6. Young objects are checked most often. Asking for collections never stops the older ones.
 7. A collection needs one word of scratch space per object, whatever shape the links have.
 
 ## Other rules
@@ -35,4 +48,5 @@
   held their last references.
 - Only an insert starts a collection by itself, and young objects that have been freed don't count
   toward it.
-- Dropping a heap makes no cleanup calls. To have them, release your references and collect first.
+- Dropping a heap makes no cleanup calls. To have them, release your references, and collect until
+  nothing is unreachable.

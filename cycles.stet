@@ -33,7 +33,8 @@ pub trait Object: Owned {
   type Host: Owned
 
   // Calls visit once with each Ref that this object owns. A Ref that's left out counts as an
-  // outside holder. One that's visited twice can get an object freed too soon.
+  // outside holder. One that's visited twice, even by two objects that share it in a Frozen, can
+  // get an object freed too soon.
   each_link(self, visit: fn(Ref))
 
   // The Refs that each_link visits, in order. Only proofs use this, so you can leave it out unless
@@ -41,8 +42,9 @@ pub trait Object: Owned {
   spec refs(self) -> [Ref] { [] }
 
   // Runs before an object is freed, while it and all that it reaches are still whole. It runs at
-  // most once per object. It may use the heap freely, and if that makes the object reachable again,
-  // the object is spared. Calls never nest: whatever one releases is freed after it returns.
+  // most once per object. It may use the heap freely, short of replacing it, and if that makes the
+  // object reachable again, the object is spared. Calls never nest: whatever one releases is freed
+  // after it returns.
   clean_up(edit heap: Heap<Self>, id: Id)
 }
 
