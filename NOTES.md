@@ -1,26 +1,18 @@
 # Notes
 
 ## Open questions
-- **Does "spared" also cancel a cleanup call that hasn't run yet?** We took it to mean "not freed".
-  Everything that a collection finds unreachable gets its call, even if an earlier call in that
-  collection has revived it. Otherwise the result would depend on the order of the calls, and each
-  call would need a search of its own.
-- **Who stores the counts?** The spec has the library's author counting references. Stet has no
-  pointers, so the package stores the objects and their counts, and the author says when to add a
-  reference and when to give one up.
-- **Should a heap refuse another heap's Refs and Ids?** Today it can't tell them from its own. Given
-  two new heaps, releasing one's first Ref in the other frees that one's first object, though it's
-  held. To refuse them, each heap would need a tag from its user or from the Random port, and each
-  Ref and Id would grow from 8 bytes to 12 or more.
-- **Should there be a slower mode that checks `each_link`?** A Ref that's visited twice can get a
-  held object freed with no warning. That can happen with an `each_link` that looks right, if two
-  objects share their Refs in a `Frozen`. Telling for sure would need an identity for each Ref.
-- **Should the schedule know what `each_link` costs?** It weighs objects and references, so a long
-  array of plain numbers is passed over by each full collection as if that were free. `Object` could
-  have an optional member that gives an object's weight.
-- **Should a collection go on until the garbage that its cleanup calls made is gone?** Today that's
-  left to a later one, and what it links to is reported as `revived`, though no holder reaches it.
-  Going on would never end if each cleanup call made more.
+- **Which limit gives way when a round's garbage holds newer objects?** An object is freed as soon
+  as its count is zero, so a step may have to free any number that were made during the round. Then
+  the budget and the limit of 1 + 20 × N ÷ budget steps can't both hold. We keep the budget, and
+  those objects add to N.
+- **Is freeing what a cleanup call released part of a step's work?** We took "what cleanup calls do
+  themselves" to be their own code. The step frees what they let go of, so it counts that, along
+  with the structure that it was judging.
+- **Is a lost object "unreachable from a round's start onward" if the host changes the links to it,
+  by ids?** We took it not to be, since the host had a Ref to it in hand. It may wait for the next
+  round. No step could tell a Ref that moves between two lost objects from one that's held.
+- **May an insert pass 100,000 units if young garbage held the last references to many old objects?**
+  It does, since young and middle collections work as before, and free those at once.
 
 ## Rules that must always hold
 1. An object that I hold from outside survives, along with everything it reaches. Only an object
@@ -30,22 +22,38 @@
 4. No object's cleanup call runs twice.
 5. If a cleanup call makes an object reachable again, it and everything it reaches are spared.
 6. Young objects are checked most often. Asking for collections never stops the older ones.
-7. A collection needs one word of scratch space per object, whatever shape the links have.
+7. A collection needs one word of scratch space per object, whatever shape the links have. So does a
+   round of steps, and neither allocates or recurses.
+8. Whatever I do between steps, an object that's reachable when a step begins survives it with no
+   cleanup call, unless a cleanup call lets go of it.
+9. Whatever is unreachable from a round's start onward has had its one cleanup call and is freed by
+   the round's end.
+10. A step keeps to its budget however large the heap is, apart from one structure that has to be
+    judged whole, for which it may take 20 more units an object.
 
 ## Other rules
 - Cleanup calls come in no promised order, and can't fail. In each, the object and all that it
   reaches are still there, though some may have had their own calls.
-- Cleanup calls never nest. What one releases is freed after it returns, and a collection that it
-  asks for checks nothing.
+- "Spared" means not freed. All that a collection finds unreachable gets its call, even if an earlier
+  call has revived it. A step does the same for each structure that it judges.
+- Cleanup calls never nest. What one releases is freed after it returns, and a collection or a step
+  that it asks for does nothing.
 - An Id finds its object until that's freed, even if it's unreachable or has been cleaned up.
   Retaining it then revives it.
 - A revived object is freed without another call when it's lost again.
 - An object that a cleanup call makes is young, and counts as an outside holder for that collection.
-  So garbage that it links to is spared until a later one.
+  So garbage that it links to is reported as revived, and waits for a later one.
 - A young collection's survivors move to the middle generation, and any other's to the oldest.
   Revived objects move with them.
 - A report counts only the group. It leaves out older objects that were freed because the garbage
   held their last references.
+- A round covers the objects that are there at its start, which are oldest from then on. Over N
+  objects, it takes at most 1 + 20 × N ÷ budget steps. A budget below 1 is refused.
+- Young and middle collections leave a round as it is. A whole full collection ends it.
+- A finished round counts as a full collection for the schedule. The young collections before the
+  next middle one are counted from its start, which is when it emptied the middle generation.
+- With `full_in_steps`, a full collection that falls due starts a round, and inserts carry on any
+  round. With the default numbers, no insert does more than 100,000 units, apart from one structure.
 - Only an insert starts a collection by itself, and young objects that have been freed don't count
   toward it.
 - Dropping a heap makes no cleanup calls. To have them, release your references, and collect until
