@@ -6,9 +6,10 @@
 
 pub module
 
-part freeing, heap_terms, proofs/heap_lemmas
+part freeing, stepping, heap_terms, proofs/heap_lemmas
 
 import ./ledger { Graph, Ledger, Slot, Zone }
+import ./round { Round }
 import ./schedule as scheduling
 import ./web { Web }
 
@@ -75,14 +76,24 @@ pub data Report {
   revived: Size = 0,      // Those of the unreachable that cleanup calls made reachable again.
 }
 
+// What one step of a full collection did.
+pub data StepReport {
+  work: Size = 0,             // One unit is one look at an object and its links.
+  is_finished: Bool = false,  // Whether it finished the round.
+  unreachable: Size = 0,      // This leaves out objects that were freed as their counts reached 0.
+  revived: Size = 0,
+}
+
 pub type Heap<T: Object> {
   pub host: T.Host,
   pub schedule: Schedule?,  // With none, the heap only collects when it's asked to.
   cells: List<Cell<T>>,
   ledger: Ledger,
   history: scheduling.History,
+  round: Round = Round.new(),
 
-  // Whether a release or a collection is under way, in which case the caller is a cleanup call.
+  // Whether a release, a collection or a step is under way, in which case the caller is a cleanup
+  // call.
   is_busy: Bool = false,
 
   // The id that each cleanup call was given, and what those that changed a count or a link did.
@@ -110,10 +121,13 @@ pub fn Heap.new(take host: T.Host, schedule: Schedule? = Schedule {}) -> Heap<T>
 }
 
 // Returns the number of objects that haven't been freed.
-pub fn Heap.size(self) -> Size { @ledger.size() }
+pub fn Heap.size(self) -> Size { @ledger.size() - @ledger.holes }
+
+// Returns the size of the young generation, or of that and the middle one.
+fn Heap.size_from(self, zone: Zone) -> Size { @ledger.size() - @ledger.start(zone) }
 
 fn Heap.sizes(self) -> scheduling.Sizes {
-  scheduling.Sizes { oldest: @ledger.end(:oldest), references: @ledger.references }
+  scheduling.Sizes { oldest: @ledger.end(:oldest) - @ledger.holes, references: @ledger.references }
 }
 
 // Stores a new object, and returns the only reference to it. If a collection is due, that runs
@@ -131,7 +145,7 @@ pub fn Heap.insert(edit self, take value: T) -> Ref {
       == Int(slot == result.id.slot) - targets_of(value).count_of(slot)
   }
 
-  if @schedule is some(schedule) and @history.is_due(schedule, @size() - @ledger.start(:young)) {
+  if @schedule is some(schedule) and @history.is_due(schedule, @size_from(:young)) {
     _ = @collect(@history.next(schedule, @sizes()))
   }
 
@@ -217,7 +231,7 @@ pub fn Heap.release(edit self, take reference: Ref) {
 
 // Takes a generation and the younger ones as a group, and cleans up and frees the objects in it
 // that no outside holder can reach. A link from an older object counts as an outside holder. Inside
-// a cleanup call, this checks nothing.
+// a cleanup call, this checks nothing. Otherwise, a full collection ends any round of steps.
 pub fn Heap.collect(edit self, generation: Generation = :oldest) -> Report {
   claim @suits_cleanup(old self) and @owes_no_calls(old self)
 
@@ -236,11 +250,12 @@ pub fn Heap.collect(edit self, generation: Generation = :oldest) -> Report {
   if @is_busy { return Report {} }
   @is_busy = true
   if @schedule is some(schedule) { @history.take_turn(schedule, generation, @sizes()) }
+  if generation is :oldest { @ledger.abandon_round() }
 
   survivors = zone_for_survivors(generation)
   start = @ledger.start(zone_of(generation))
-  end = @size()
-  reachable = @condemn_unreachable(start, survivors)
+  end = @ledger.size()
+  reachable = @condemn_unreachable(start, end, survivors)
   @clean_up_condemned()
   revived = @free_unless_revived(survivors)
   prove @has_only_freed(old self)
@@ -249,4 +264,28 @@ pub fn Heap.collect(edit self, generation: Generation = :oldest) -> Report {
   @is_busy = false
   proof freeing_spares(old self, self, (old self).web())
   Report { checked: end - start, unreachable: end - start - reachable, revived }
+}
+
+// Does about `budget` units of a full collection. The steps of one make a round, which covers the
+// objects that were there at its first step, and the heap can be used freely between them.
+//
+// A step passes its budget only to judge one structure whole: a set of linked objects that are
+// lost, or that seemed lost because references changed. Inside a cleanup call, this does nothing.
+pub fn Heap.collect_step(edit self, budget: Int) -> StepReport {
+  require budget >= 1
+
+  var report = StepReport {}
+  if @is_busy { return report }
+  @is_busy = true
+  if not @has_round() { @start_round() }
+
+  while @has_round() and report.work < budget {
+    report.work += 1
+    ready = @round.advance(edit @ledger, Links { cells: @cells })
+    if ready is some(start) { @judge(start, edit report) }
+  }
+
+  report.is_finished = not @has_round()
+  @is_busy = false
+  report
 }

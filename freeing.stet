@@ -2,10 +2,10 @@
 
 part of cycles
 
-// Takes the objects from `start` on as a group, and returns how many of them are reachable.
-fn Heap.condemn_unreachable(edit self, start: Size, survivors: Zone) -> Size {
-  proved require @is_busy and @ledger.is_settled() and start <= @size()
-  spec group = (old @ledger).slots(start, (old self).size())
+// Takes the objects at start..end as a group, and returns how many of them are reachable.
+fn Heap.condemn_unreachable(edit self, start: Size, end: Size, survivors: Zone) -> Size {
+  proved require @is_busy and @ledger.is_settled() and start <= end <= @ledger.size()
+  spec group = (old @ledger).slots(start, end)
 
   claim @is_busy and @ledger.is_settled() and @ledger.cleaned_are_marked()
   claim @called == old @called and identical(@effects, old @effects) and @same_objects(old self)
@@ -15,15 +15,15 @@ fn Heap.condemn_unreachable(edit self, start: Size, survivors: Zone) -> Size {
 
   claim @web().is_garbage(@ledger.suspects())
 
-  reachable = @promote_reachable(start, @size(), survivors)
-  @ledger.condemn_rest()
+  reachable = @promote_reachable(start, end, survivors)
+  @ledger.condemn_rest(end)
   reachable
 }
 
 // Moves the reachable objects of a group to an older zone, and returns how many there were.
 fn Heap.promote_reachable(edit self, start: Size, end: Size, zone: Zone) -> Size {
   proved require @is_busy and @ledger.is_settled()
-  proved require start <= end <= @size()
+  proved require start <= end <= @ledger.size()
   spec group = (old @ledger).slots(start, end)
 
   claim @is_busy and @ledger.is_settled() and @same_objects(old self)

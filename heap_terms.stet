@@ -12,7 +12,7 @@ spec fn Heap.group(self, generation: Generation) -> [Slot] {
     :oldest => 0
   }
 
-  @ledger.slots(start, @size())
+  @ledger.slots(start, @ledger.size())
 }
 
 // The object is in the group, and nothing outside the group leads to it.

@@ -1,7 +1,7 @@
 // What the heap knows about each object, apart from its value: its count, and its place in one list
 // of all the slots.
 
-part ledger_terms, search, proofs/search_invariants
+part ledger_terms, ledger_round, search, proofs/search_invariants
 
 import ./web { Web }
 
@@ -17,8 +17,8 @@ const retired: u32 = max_slots
 // The parts of the ledger's order, from first to last. Older objects come first, so a generation
 // and all the younger ones make one range, and moving a boundary promotes many objects at once.
 //
-// Two zones are empty except during a collection. Its garbage is `condemned` at first, and becomes
-// `cleaned` one object at a time, as the cleanup calls are made.
+// Two zones are empty except during a collection or a step. Its garbage is `condemned` at first,
+// and becomes `cleaned` one object at a time, as the cleanup calls are made.
 pub type Zone = oldest | middle | cleaned | condemned | young
 
 const zone_count = Zone.all.size
@@ -35,13 +35,17 @@ type Header {
   count: u32,
   position: u32,  // Where this slot is in the ledger's order.
 
-  // The one word of scratch space, which is 0 when it's not in use. In a search, it counts the
-  // links that come from inside the group. In a dying object, it's the slot of the next one.
+  // The one word of scratch space, which is 0 when it's not in use. In a search or a round, it
+  // counts the links that come from inside the group. In a dying object, it's the slot of the next
+  // one.
   scratch: u32 = 0,
 
   // A cleanup call can retain and release a dying object, which mustn't be stacked a second time.
   is_dying: Bool = false,
   is_cleaned: Bool = false,
+
+  // The object was freed while it was in a round, and its slot is keeping its place there.
+  is_hole: Bool = false,
 }
 
 pub type Ledger {
@@ -53,6 +57,14 @@ pub type Ledger {
 
   // The sum of the objects' counts.
   pub readonly references: Size = 0,
+
+  // How many times `remove` has been called.
+  pub readonly removals: Size = 0,
+
+  // Where the slots that are in a round end, and how many of them are holes. With no round, both
+  // are 0.
+  pub readonly round_end: Size = 0,
+  pub readonly holes: Size = 0,
 
   // A stack of the objects whose counts have reached zero. It's threaded through their headers, so
   // that freeing a long chain needs neither recursion nor memory.
@@ -111,6 +123,7 @@ pub fn Ledger.count(self, slot: Slot) -> u32 { @headers[slot].count }
 pub fn Ledger.position(self, slot: Slot) -> Size { @headers[slot].position }
 pub fn Ledger.slot_at(self, position: Int) -> Slot { @order[position] }
 
+// This includes any holes.
 pub fn Ledger.size(self) -> Size { @end(:young) }
 pub fn Ledger.end(self, zone: Zone) -> Size { @ends[Int(zone)] }
 
@@ -121,7 +134,7 @@ pub fn Ledger.start(self, zone: Zone) -> Size {
 // Makes a zone end where a collection's survivors do. If it's the oldest, none are left in the
 // middle one.
 pub fn Ledger.promote(edit self, zone: Zone, boundary: Size) {
-  require zone is :oldest | :middle, @start(zone) <= boundary <= @size()
+  require zone is :oldest | :middle, @start(zone) <= boundary <= @size(), @round_end <= boundary
 
   @ends[Int(zone)] = boundary
   @ends[Int(Zone.middle)] = boundary
@@ -150,7 +163,8 @@ pub fn Ledger.add(edit self) -> Slot {
   slot
 }
 
-// Makes a slot vacant. It crosses each later zone by changing places with that zone's last object.
+// Makes a slot vacant, or a hole if it's in a round. A vacant one crosses each later zone by
+// changing places with that zone's last object.
 //
 // A method that has a `proved require` is `internal`. If it were `pub`, each user's release would
 // have to prove that, and with it most of the package's claims.
@@ -159,6 +173,14 @@ internal fn Ledger.remove(edit self, slot: Slot) {
   claim @entry(slot) is none and @keeps_others(old self, slot) and @leaving is none
 
   var position = @position(slot)
+  @removals += 1
+  @leaving = proof_only(none)
+  if position < @round_end {
+    @headers[slot].is_hole = true
+    @holes += 1
+    return
+  }
+
   for zone in 0..zone_count {
     invariant positions_agree(@order, @headers) and only_moved(old @headers, @headers)
     invariant @order.size == old @order.size and @headers[slot].position == position
@@ -175,14 +197,14 @@ internal fn Ledger.remove(edit self, slot: Slot) {
     swap_places(edit @order, edit @headers, position, @ends[zone])
     position = @ends[zone]
   }
-
-  @leaving = proof_only(none)
 }
 
-// Condemns every object that comes after those that have just been promoted.
-pub fn Ledger.condemn_rest(edit self) {
+// Condemns the objects between those that have just been promoted and the end of their group.
+pub fn Ledger.condemn_rest(edit self, end: Size) {
+  require @end(:middle) <= end <= @size()
+
   @ends[Int(Zone.cleaned)] = @end(:middle)
-  @ends[Int(Zone.condemned)] = @size()
+  @ends[Int(Zone.condemned)] = end
 }
 
 // Moves one condemned object to the cleaned zone. A loop over positions could miss one, since the

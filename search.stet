@@ -13,7 +13,7 @@ const passed_over: u32 = max_slots
 // start..end. Returns the position where the rest begin. No object may be dying, since that uses
 // its scratch word.
 internal fn Ledger.separate(edit self, graph: any Graph, start: Size, end: Size) -> Size {
-  require start <= end <= @size(), @dying_size == 0
+  require @round_end <= start <= end <= @size(), @dying_size == 0
   proved require @leaving is none
   spec seen = (old self).web(graph.links())
   spec members = (old self).slots(start, end)
@@ -121,7 +121,7 @@ fn mark_unreachable(
         edit header = headers[target]
         if header.position > start + scan {
           header.scratch = 0  // It will look held from outside when the scan gets there.
-        } else if header.scratch == passed_over {
+        } else if header.scratch == passed_over and header.position >= start {
           header.scratch = replace(edit top, target)
           stack_size += 1
           unreachable -= 1

@@ -60,6 +60,15 @@ test "freeing an object panics if one of its links leads to a vacant slot" {
   }) fails tasks.StopReport { reason: :panic, .. }
 }
 
+test "a budget below 1 is refused" {
+  sim.allow_panics(1)
+  budget = each(0, -1)
+  expect tasks.isolated(() => {
+    var heap = new_heap()
+    _ = heap.collect_step(budget)
+  }) fails tasks.StopReport { reason: :panic, .. }
+}
+
 data VisitsTwice { link: Ref? = none }
 
 VisitsTwice is Object {

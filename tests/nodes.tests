@@ -1,5 +1,5 @@
 // The objects that the tests use.
-import cycles { Heap, Id, Object, Ref, Report, Schedule }
+import cycles { Heap, Id, Object, Ref, Report, Schedule, StepReport }
 
 // What a node's cleanup call does.
 pub type Action =
@@ -11,6 +11,7 @@ pub type Action =
   | read_links
   | adopt_new
   | collect
+  | collect_step
 
 pub data Node { name: Text = "", links: List<Ref> = [], actions: List<Action> = [] }
 
@@ -19,6 +20,7 @@ pub data Journal {
   kept: List<Ref> = [],
   names_read: List<Text> = [],
   reports: List<Report> = [],
+  step_reports: List<StepReport> = [],
 }
 
 pub Node is Object {
@@ -59,6 +61,10 @@ fn perform(edit heap: Heap<Node>, id: Id, action: Action) {
     :collect => {
       report = heap.collect()
       heap.host.reports.push(report)
+    }
+    :collect_step => {
+      report = heap.collect_step(100)
+      heap.host.step_reports.push(report)
     }
   }
 }
