@@ -46,6 +46,9 @@ type Header {
 
   // The object was freed while it was in a round, and its slot is keeping its place there.
   is_hole: Bool = false,
+
+  // The round has put this slot first in a structure. A hole has to keep this too.
+  starts_structure: Bool = false,
 }
 
 pub type Ledger {

@@ -13,6 +13,11 @@ pub fn Ledger.start_round(edit self) {
 }
 
 pub fn Ledger.is_hole(self, slot: Slot) -> Bool { @headers[slot].is_hole }
+pub fn Ledger.starts_structure(self, slot: Slot) -> Bool { @headers[slot].starts_structure }
+
+pub fn Ledger.set_starts_structure(edit self, slot: Slot, is_first: Bool) {
+  @headers[slot].starts_structure = is_first
+}
 
 pub fn Ledger.swap_in_round(edit self, first: Size, second: Size) {
   require first < @round_end, second < @round_end

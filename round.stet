@@ -13,22 +13,28 @@ type Phase =
   // Those before `cursor` are still to be checked for a holder, and those from `frontier` on have
   // been reached. The ones between are suspects.
   | marking
-  // Only suspects are left.
+  // Only suspects are left. Those before `frontier` have been put in structures, and those before
+  // `cursor` have had their links followed. A structure is a suspect and all that it reaches, less
+  // the earlier structures, so none has a link to a later one.
+  | gathering
+  // The structures are judged from last to first, so that garbage has lost its links from other
+  // structures by its turn. The slots from `cursor` on are part of the last one.
   | judging
 
 pub type Round { phase: Phase = :counting, cursor: Size = 0, frontier: Size = 0 }
 
 pub fn Round.new() -> Round { Round {} }
 
-// Does one unit of work. If some suspects are now ready to be judged, it returns the position where
-// they start. They end where the round does, and the caller has to take them out of it.
+// Does one unit of work. If a structure is now ready to be judged, it returns the position where
+// that starts. It ends where the round does, and the caller has to take it out of the round.
 internal fn Round.advance(edit self, edit ledger: Ledger, graph: any Graph) -> Size? {
   proved require ledger.is_settled()
 
   match @phase {
     :counting => @count_links(edit ledger, graph)
     :marking => @mark(edit ledger, graph)
-    :judging => return 0
+    :gathering => @gather(edit ledger, graph)
+    :judging => return @find_last_structure(edit ledger)
   }
 
   none
@@ -67,7 +73,7 @@ fn Round.mark(edit self, edit ledger: Ledger, graph: any Graph) {
     if ledger.take_tally(slot) != ledger.count(slot) { @reach(edit ledger, slot) }
   }
 
-  if @cursor == 0 and @frontier == ledger.round_end { @phase = :judging }
+  if @cursor == 0 and @frontier == ledger.round_end { self = Round { phase: :gathering } }
 }
 
 // Queues an object to have its links followed, unless it's been reached or isn't in the round.
@@ -81,4 +87,38 @@ fn Round.reach(edit self, edit ledger: Ledger, slot: Slot) {
 
   @frontier -= 1
   ledger.swap_in_round(ledger.position(slot), @frontier)
+}
+
+fn Round.gather(edit self, edit ledger: Ledger, graph: any Graph) {
+  slot = ledger.slot_at(@cursor)
+  ledger.set_starts_structure(slot, @cursor == @frontier)
+  @cursor += 1
+  @frontier = max(@frontier, @cursor)
+  if not ledger.is_hole(slot) {
+    graph.each_target(slot, target => {
+      position = ledger.position(target)
+      if @frontier <= position < ledger.round_end {
+        ledger.swap_in_round(position, @frontier)
+        @frontier += 1
+      }
+    })
+  }
+
+  if @cursor == ledger.round_end { @phase = :judging }
+}
+
+fn Round.find_last_structure(edit self, edit ledger: Ledger) -> Size? {
+  proved require ledger.is_settled()
+
+  @cursor -= 1
+  slot = ledger.slot_at(@cursor)
+  is_first = ledger.starts_structure(slot)
+
+  // Holes are dropped on the way, so that they don't add to the work that has to be done at once.
+  if ledger.is_hole(slot) {
+    ledger.swap_in_round(@cursor, ledger.round_end - 1)
+    ledger.shrink_round()
+  }
+
+  if is_first and @cursor < ledger.round_end { @cursor } else { none }
 }

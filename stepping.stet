@@ -1,4 +1,4 @@
-// How a step spends its budget, and judges the suspects that a round has found.
+// How a step spends its budget, and judges the structures that a round has found.
 
 part of cycles
 

@@ -1,0 +1,144 @@
+// Counts how often the heap asks for an object's links, which stands in for a step's time.
+import cycles { Heap, Id, Object, Ref, StepReport }
+
+port Meter {
+  count_look()
+}
+
+type Tally { looks: Int = 0 }
+
+Tally is Meter {
+  fn count_look(edit self) { @looks += 1 }
+}
+
+with Meter = Tally {}
+
+data Bead { links: List<Ref> = [] }
+
+Bead is Object {
+  Host = Int  // The number of cleanup calls so far.
+
+  fn each_link(self, visit: fn(Ref)) {
+    Meter.count_look()
+    for link in @links { visit(link) }
+  }
+
+  fn clean_up(edit heap: Heap<Bead>, _id: Id) { heap.host += 1 }
+}
+
+fn add_chain(edit heap: Heap<Bead>, size: Int, take end: Ref) -> Ref {
+  var head = end
+  for _ in 0..size { head = heap.insert(Bead { links: [head] }) }
+  head
+}
+
+fn add_ring(edit heap: Heap<Bead>, size: Int) -> Ref {
+  first = heap.insert(Bead {})
+  id = first.id
+  head = add_chain(edit heap, size - 1, first)
+  back = heap.retain(head.id)
+  heap.get(id).links.push(back)
+  head
+}
+
+fn lose_ring(edit heap: Heap<Bead>, size: Int) -> Id {
+  ring = add_ring(edit heap, size)
+  id = ring.id
+  heap.release(ring)
+  id
+}
+
+// Takes one round, and expects it to keep to all its limits. Returns the number of unreachable.
+fn take_round(
+  edit heap: Heap<Bead>,
+  budget: Int,
+  largest_structure: Int,
+  between_steps: fn(edit Heap<Bead>),
+) -> Int {
+  var unreachable = 0, is_finished = false
+  for _ in 0..1 + 20 * heap.size() / budget {
+    before = Meter.looks
+    step = heap.collect_step(budget)
+    expect Meter.looks - before <= step.work <= budget + 20 * largest_structure
+    unreachable += step.unreachable
+    is_finished = step.is_finished
+    if is_finished { break }
+    between_steps(edit heap)
+  }
+
+  expect is_finished
+  unreachable
+}
+
+fn do_nothing(edit _heap: Heap<Bead>) {}
+
+test "many lost rings beside a large held one are spread over many steps" {
+  var heap = Heap<Bead>.new(0, none)
+  _ = add_ring(edit heap, 100_000)
+  lost = List.filled_by(1000, _ => lose_ring(edit heap, 10))
+  expect take_round(edit heap, 1000, 10, do_nothing) == 10_000
+  expect heap.host == 10_000 and heap.size() == 100_000 and not lost.any(id => heap.has(id))
+}
+
+test "lost rings are separate even if they all link to one held object" {
+  var heap = Heap<Bead>.new(0, none)
+  held = add_ring(edit heap, 1000)
+  for _ in 0..500 {
+    ring = lose_ring(edit heap, 3)
+    link = heap.retain(held.id)
+    heap.get(ring).links.push(link)
+  }
+
+  expect take_round(edit heap, each(1, 7, 100), 3, do_nothing) == 1500
+}
+
+test "freeing the chains that hang from lost rings counts as work" {
+  var heap = Heap<Bead>.new(0, none)
+  for _ in 0..100 {
+    end = heap.insert(Bead {})
+    chain = add_chain(edit heap, 99, end)
+    ring = lose_ring(edit heap, 2)
+    heap.get(ring).links.push(chain)
+  }
+
+  _ = take_round(edit heap, each(1, 500), 102, do_nothing)
+  expect heap.size() == 0 and heap.host == 100 * 102
+}
+
+test "many lost rings that share a large one don't each pay for it" {
+  var heap = Heap<Bead>.new(0, none)
+  common = lose_ring(edit heap, 1000)
+  for _ in 0..1000 {
+    ring = lose_ring(edit heap, 1)
+    link = heap.retain(common)
+    heap.get(ring).links.push(link)
+  }
+
+  expect take_round(edit heap, 10, 2000, do_nothing) == 2000
+}
+
+test "a round ends in time however fast the host inserts" {
+  var heap = Heap<Bead>.new(0, none)
+  held = add_ring(edit heap, 500)
+  for _ in 0..50 { _ = lose_ring(edit heap, 10) }
+  unreachable = take_round(edit heap, 100, 10, (edit busy) => {
+    ring = add_ring(edit busy, 500)
+    busy.get(held.id).links.push(ring)
+    _ = busy.collect(:middle)
+  })
+
+  expect unreachable == 500 and heap.host == 500
+}
+
+test "the slots of objects that are freed during a round are given back a few at a time" {
+  var heap = Heap<Bead>.new(0, none)
+  end = heap.insert(Bead {})
+  chain = add_chain(edit heap, 999, end)
+  _ = heap.collect_step(each(1, 1500, 2500))
+  heap.release(chain)
+  var step = StepReport {}
+  while not step.is_finished {
+    step = heap.collect_step(10)
+    expect step.work <= 10
+  }
+}
