@@ -6,6 +6,10 @@
 
 import ./ledger { Graph, Ledger, Slot }
 
+// One change by the host can make most of the heap seem lost, and judging that would be a long
+// pause. So the suspects are counted and marked again, which clears them unless it happens twice.
+const passes = 2
+
 // Each phase has its own use for the positions in the round.
 type Phase =
   // The links from the objects before `cursor` have been added to their targets' tallies.
@@ -21,7 +25,7 @@ type Phase =
   // structures by its turn. The slots from `cursor` on are part of the last one.
   | judging
 
-pub type Round { phase: Phase = :counting, cursor: Size = 0, frontier: Size = 0 }
+pub type Round { phase: Phase = :counting, pass: Int = 1, cursor: Size = 0, frontier: Size = 0 }
 
 pub fn Round.new() -> Round { Round {} }
 
@@ -73,7 +77,9 @@ fn Round.mark(edit self, edit ledger: Ledger, graph: any Graph) {
     if ledger.take_tally(slot) != ledger.count(slot) { @reach(edit ledger, slot) }
   }
 
-  if @cursor == 0 and @frontier == ledger.round_end { self = Round { phase: :gathering } }
+  if @cursor == 0 and @frontier == ledger.round_end {
+    self = if @pass < passes { Round { pass: @pass + 1 } } else { Round { phase: :gathering } }
+  }
 }
 
 // Queues an object to have its links followed, unless it's been reached or isn't in the round.

@@ -142,3 +142,33 @@ test "the slots of objects that are freed during a round are given back a few at
     expect step.work <= 10
   }
 }
+
+test "one moved reference doesn't make a step judge a held ring" {
+  var heap = Heap<Bead>.new(0, none)
+  owner = heap.insert(Bead {})
+  ring = add_ring(edit heap, 100)
+  heap.get(owner.id).links.push(ring)
+  move_after = each(1..=60)
+  var variable: Ref? = none, steps = 0
+  _ = take_round(edit heap, 5, 0, (edit busy) => {
+    steps += 1
+    if steps == move_after { variable = busy.get(owner.id).links.pop() }
+  })
+
+  expect heap.host == 0
+}
+
+test "nor does freeing objects that link to the root, in every frame" {
+  var heap = Heap<Bead>.new(0, none)
+  world = heap.insert(Bead {})
+  for _ in 0..1000 {
+    back = heap.retain(world.id)
+    entity = heap.insert(Bead { links: [back] })
+    heap.get(world.id).links.push(entity)
+  }
+
+  _ = take_round(edit heap, 50, 0, (edit busy) => {
+    entity = busy.get(world.id).links.remove(0)
+    busy.release(entity)
+  })
+}
