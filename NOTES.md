@@ -50,10 +50,12 @@
 - A round covers the objects that are there at its start, which are oldest from then on. Over N
   objects, it takes at most 1 + 20 × N ÷ budget steps. A budget below 1 is refused.
 - Young and middle collections leave a round as it is. A whole full collection ends it.
-- A finished round counts as a full collection for the schedule. The young collections before the
-  next middle one are counted from its start, which is when it emptied the middle generation.
+- A finished round counts as a full collection for the schedule. One that's under way doesn't, so
+  without `full_in_steps`, a whole one can fall due and end it.
 - With `full_in_steps`, a full collection that falls due starts a round, and inserts carry on any
   round. With the default numbers, no insert does more than 100,000 units, apart from one structure.
+  So a young or middle group that's over twice its usual size (23,000 objects, by default) joins the
+  oldest generation unchecked, and its garbage waits for a round.
 - Only an insert starts a collection by itself, and young objects that have been freed don't count
   toward it.
 - Dropping a heap makes no cleanup calls. To have them, release your references, and collect until

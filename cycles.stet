@@ -123,15 +123,19 @@ pub fn Heap.new(take host: T.Host, schedule: Schedule? = Schedule {}) -> Heap<T>
 // Returns the number of objects that haven't been freed.
 pub fn Heap.size(self) -> Size { @ledger.size() - @ledger.holes }
 
-// Returns the size of the young generation, or of that and the middle one.
+// Returns the number of slots in a zone and the later ones.
 fn Heap.size_from(self, zone: Zone) -> Size { @ledger.size() - @ledger.start(zone) }
 
 fn Heap.sizes(self) -> scheduling.Sizes {
-  scheduling.Sizes { oldest: @ledger.end(:oldest) - @ledger.holes, references: @ledger.references }
+  scheduling.Sizes {
+    oldest: @ledger.end(:oldest) - @ledger.holes,
+    references: @ledger.references,
+    in_round: @ledger.round_end,
+  }
 }
 
-// Stores a new object, and returns the only reference to it. If a collection is due, that runs
-// first, and may make cleanup calls.
+// Stores a new object, and returns the only reference to it. If a collection or a step is due, that
+// runs first, and may make cleanup calls.
 pub fn Heap.insert(edit self, take value: T) -> Ref {
   claim @has(result.id) and @count(result.id) == 1 and identical(@get(result.id), value)
   claim not (old self).has(result.id) and @calls_for(result.id) == 0
@@ -145,9 +149,7 @@ pub fn Heap.insert(edit self, take value: T) -> Ref {
       == Int(slot == result.id.slot) - targets_of(value).count_of(slot)
   }
 
-  if @schedule is some(schedule) and @history.is_due(schedule, @size_from(:young)) {
-    _ = @collect(@history.next(schedule, @sizes()))
-  }
+  if @schedule is some(schedule) and @has_work_due(schedule) { @do_work_due(schedule) }
 
   spec before = self
 
@@ -170,6 +172,30 @@ pub fn Heap.insert(edit self, take value: T) -> Ref {
   }
 
   Ref { id: Id { slot, version: @cells[slot].version } }
+}
+
+inline fn Heap.has_work_due(self, schedule: Schedule) -> Bool {
+  @history.is_due(schedule, @size_from(:young)) or (schedule.full_in_steps and @has_round())
+}
+
+fn Heap.do_work_due(edit self, schedule: Schedule) {
+  if @is_busy { return }
+  if @history.is_due(schedule, @size_from(:young)) {
+    generation = @history.next(schedule, @sizes())
+    if generation is :oldest and schedule.full_in_steps {
+      _ = @collect_step(scheduling.units_per_insert)
+      return
+    }
+
+    if scheduling.is_too_large(schedule, @size_from(zone_of(generation))) {
+      @ledger.promote(:oldest, @ledger.size())
+      @history.record(:middle, 0, @sizes())
+    } else {
+      _ = @collect(generation)
+    }
+  }
+
+  if schedule.full_in_steps and @has_round() { _ = @collect_step(scheduling.units_per_insert) }
 }
 
 // Says whether an object is still there. The other calls that take an Id panic if it isn't.
@@ -286,6 +312,7 @@ pub fn Heap.collect_step(edit self, budget: Int) -> StepReport {
   }
 
   report.is_finished = not @has_round()
+  if report.is_finished { @history.record(:oldest, 0, @sizes()) }
   @is_busy = false
   report
 }

@@ -10,6 +10,9 @@ pub data Schedule {
 
   // How many collections of one generation come before one of the next.
   ratio: Size = 10,
+
+  // Whether a full collection that falls due starts a round of steps, and inserts carry rounds on.
+  full_in_steps: Bool = false,
 } where young_limit >= 1 and ratio >= 1
 
 // A full collection takes time for every object, so at a fixed rate they would make building a
@@ -22,9 +25,14 @@ const work_per_oldest_object = 8
 // for this many of them. Few heaps have enough links for that to be the longer wait.
 const references_per_check = 8
 
+// The budget of the step that an insert takes. A round needs at most 20 units for an object, so the
+// heap grows by less than a third during one. That's less than the half that starts the next.
+pub const units_per_insert = 64
+
 // What a full collection's time depends on: the objects in the oldest generation, and the
-// references to all objects, which are at least as many as the links.
-pub data Sizes { oldest: Size = 0, references: Size = 0 }
+// references to all objects, which are at least as many as the links. `in_round` is what's left of
+// any round of steps.
+pub data Sizes { oldest: Size = 0, references: Size = 0, in_round: Size = 0 }
 
 // What has happened since the older generations were last collected.
 pub type History {
@@ -55,6 +63,7 @@ pub fn History.next(self, schedule: Schedule, sizes: Sizes) -> Generation {
 }
 
 fn History.is_time_for_full(self, schedule: Schedule, sizes: Sizes) -> Bool {
+  if schedule.full_in_steps and sizes.in_round > 0 { return false }
   can_afford_objects = has_grown(@after_full.oldest, sizes.oldest)
     or @checked_since_full >= sizes.oldest * work_per_oldest_object
   can_afford_links = has_grown(@after_full.references, sizes.references)
@@ -63,6 +72,13 @@ fn History.is_time_for_full(self, schedule: Schedule, sizes: Sizes) -> Bool {
 }
 
 fn has_grown(before: Size, now: Size) -> Bool { now >= before + before / 2 }
+
+// Says whether an insert has to leave a young or middle group to a round. The schedule's own groups
+// are at most twice the usual size, when a round's end has put off a middle collection. Larger ones
+// come from cleanup calls that insert, or from a time with another schedule.
+pub fn is_too_large(schedule: Schedule, group_size: Size) -> Bool {
+  schedule.full_in_steps and group_size / schedule.young_limit > 2 * (schedule.ratio + 1)
+}
 
 // Notes that a collection is starting, and whether the schedule would have made it an older one.
 pub fn History.take_turn(edit self, schedule: Schedule, generation: Generation, sizes: Sizes) {

@@ -27,3 +27,17 @@ test "it also waits for the references to grow, or for one check to every eight 
   expect history.next(Schedule {}, Sizes { references: 11_999 }) == :middle
   expect history.next(Schedule {}, Sizes { references: 12_000 }) == :oldest
 }
+
+test "a full collection in steps doesn't fall due during a round" {
+  history = History { young_runs: 10, middle_runs: 10 }
+  in_steps = Schedule { full_in_steps: true }
+  expect history.next(in_steps, Sizes { oldest: 9 }) == :oldest
+  expect history.next(in_steps, Sizes { oldest: 9, in_round: 1 }) == :middle
+  expect history.next(Schedule {}, Sizes { oldest: 9, in_round: 1 }) == :oldest
+}
+
+test "a group is too large for an insert at 23,000 objects, and only with full_in_steps" {
+  in_steps = Schedule { full_in_steps: true }
+  expect not is_too_large(in_steps, 22_999) and is_too_large(in_steps, 23_000)
+  expect not is_too_large(Schedule {}, 1_000_000)
+}

@@ -1,4 +1,4 @@
-import cycles { Generation, Heap, Id, Schedule }
+import cycles { Generation, Heap, Id, Ref, Schedule }
 import ./nodes { Journal, Node, add, add_chain, add_ring, new_heap }
 
 // Loses one-object rings until the object is freed, and returns how many were inserted.
@@ -126,4 +126,52 @@ test "an insert inside a cleanup call doesn't start a collection" {
 
   _ = add(edit heap)
   expect heap.size() == 1
+}
+
+test "a finished round counts as a full collection" {
+  var stepped = new_heap(), whole = new_heap()
+  _ = add_ring(edit stepped, 100)
+  _ = add_ring(edit whole, 100)
+  for _ in 0..5 {
+    _ = stepped.collect(:middle)
+    _ = whole.collect(:middle)
+  }
+
+  first = add_ring(edit stepped, 1)
+  second = add_ring(edit whole, 1)
+  ids = (first.id, second.id)
+  while not stepped.collect_step(7).is_finished { _ = stepped.collect(:young) }
+  _ = whole.collect()
+  stepped.release(first)
+  whole.release(second)
+  stepped.schedule = Schedule { young_limit: 10, ratio: 2 }
+  whole.schedule = stepped.schedule
+  expect inserts_until_freed(edit stepped, ids.0) == inserts_until_freed(edit whole, ids.1)
+}
+
+test "inserts carry on the host's round only with full_in_steps, even if none of them stays" {
+  full_in_steps = each(false, true)
+  var heap = new_heap(Schedule { full_in_steps })
+  _ = add_ring(edit heap, 300)
+  lost = add_ring(edit heap, 2)
+  heap.release(lost)
+  _ = heap.collect_step(1)
+  for _ in 0..100 {
+    passing = add(edit heap)
+    heap.release(passing)
+  }
+
+  expect heap.size() == if full_in_steps { 300 } else { 302 }
+}
+
+test "rounds keep up with the garbage, whatever the host asks for in each frame" {
+  schedule = Schedule { young_limit: each(1, 50), ratio: each(1, 3), full_in_steps: true }
+  request = each(none, some(Generation.young), some(Generation.middle))
+  var heap = new_heap(schedule), held = Deque<Ref>()
+  for _ in 0..1000 {
+    held.push_back(add_ring(edit heap, 10))
+    if held.size > 100 and held.pop_front() is some(oldest) { heap.release(oldest) }
+    if request is some(generation) { _ = heap.collect(generation) }
+    expect heap.size() <= 3 * 100 * 10
+  }
 }

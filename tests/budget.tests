@@ -1,5 +1,5 @@
 // Counts how often the heap asks for an object's links, which stands in for a step's time.
-import cycles { Heap, Id, Object, Ref, StepReport }
+import cycles { Heap, Id, Object, Ref, Schedule, StepReport }
 
 port Meter {
   count_look()
@@ -171,4 +171,17 @@ test "nor does freeing objects that link to the root, in every frame" {
     entity = busy.get(world.id).links.remove(0)
     busy.release(entity)
   })
+}
+
+test "an insert leaves a group that's too large for it to a round" {
+  var heap = Heap<Bead>.new(0, none)
+  lost = lose_ring(edit heap, 60_000)
+  _ = add_ring(edit heap, 60_000)
+  heap.schedule = Schedule { full_in_steps: true }
+  before = Meter.looks
+  _ = heap.insert(Bead {})
+  expect Meter.looks - before <= 100_000
+
+  for _ in 0..200 { _ = add_ring(edit heap, 1000) }
+  expect not heap.has(lost)
 }
