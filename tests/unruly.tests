@@ -8,6 +8,7 @@ data Unruly { links: List<Ref> = [] }
 data World {
   rng: random.Rng,
   steps_left: Size,
+  uses_rounds: Bool,
   roots: List<Ref> = [],
   ids: List<Id> = [],
   cleaned: Set<Id> = Set(),
@@ -99,6 +100,10 @@ fn take_step(edit heap: Heap<Unruly>) {
       root = heap.retain(id)
       heap.host.roots.push(root)
     }
+    15 if heap.host.uses_rounds and heap.host.rng.chance(0.8) => {
+      budget = 1 + heap.host.rng.below(40)
+      _ = heap.collect_step(budget)
+    }
     else => {
       generation = Generation.all[heap.host.rng.below(3)]
       _ = heap.collect(generation)
@@ -123,10 +128,11 @@ fn expect_no_harm(heap: Heap<Unruly>) {
   expect heap.host.ids.all(id => heap.has(id) or heap.host.cleaned.has(id))
 }
 
-test "no cleanup call can harm a holder, spoil a count or leak an object" (seed: u32) {
+fn expect_harmless_run(seed: u32, uses_rounds: Bool) {
   var rng = random.new(seed)
-  schedule = Schedule { young_limit: 1 + rng.below(8), ratio: 1 + rng.below(3) }
-  var heap = Heap<Unruly>.new(World { rng, steps_left: 500 }, schedule)
+  var schedule = Schedule { young_limit: 1 + rng.below(8), ratio: 1 + rng.below(3) }
+  schedule.full_in_steps = uses_rounds and rng.chance(0.5)
+  var heap = Heap<Unruly>.new(World { rng, steps_left: 500, uses_rounds }, schedule)
   while heap.host.steps_left > 0 { take_step(edit heap) }
 
   _ = heap.collect()
@@ -136,4 +142,12 @@ test "no cleanup call can harm a holder, spoil a count or leak an object" (seed:
   while heap.host.take_root() is some(root) { release(edit heap, root) }
   _ = heap.collect()
   expect heap.size() == 0 and heap.host.cleaned.size == heap.host.ids.size
+}
+
+test "no cleanup call can harm a holder, spoil a count or leak an object" (seed: u32) {
+  expect_harmless_run(seed, uses_rounds: false)
+}
+
+test "nor can one during a round of steps" (seed: u32) {
+  expect_harmless_run(seed, uses_rounds: true)
 }
