@@ -175,7 +175,7 @@ pub fn Heap.insert(edit self, take value: T) -> Ref {
 }
 
 inline fn Heap.has_work_due(self, schedule: Schedule) -> Bool {
-  @history.is_due(schedule, @size_from(:young)) or (schedule.full_in_steps and @has_round())
+  @history.is_due(schedule, @size_from(:young)) or (@has_round() and schedule.full_in_steps)
 }
 
 fn Heap.do_work_due(edit self, schedule: Schedule) {

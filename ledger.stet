@@ -178,6 +178,14 @@ internal fn Ledger.remove(edit self, slot: Slot) {
   var position = @position(slot)
   @removals += 1
   @leaving = proof_only(none)
+
+  // Most objects die young, and this saves them the tests for the other zones.
+  if position >= @start(:young) {
+    @ends[Int(Zone.young)] -= 1
+    swap_places(edit @order, edit @headers, position, @ends[Int(Zone.young)])
+    return
+  }
+
   if position < @round_end {
     @headers[slot].is_hole = true
     @holes += 1
