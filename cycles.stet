@@ -149,7 +149,10 @@ pub fn Heap.insert(edit self, take value: T) -> Ref {
       == Int(slot == result.id.slot) - targets_of(value).count_of(slot)
   }
 
-  if @schedule is some(schedule) and @has_work_due(schedule) { @do_work_due(schedule) }
+  if @schedule is some(schedule) and @has_work_due(schedule) {
+    @do_work_due(schedule)
+    proof freeing_spares(old self, self, (old self).web())
+  }
 
   spec before = self
 
@@ -179,6 +182,8 @@ inline fn Heap.has_work_due(self, schedule: Schedule) -> Bool {
 }
 
 fn Heap.do_work_due(edit self, schedule: Schedule) {
+  claim @is_busy == old @is_busy and @suits_cleanup(old self) and @has_only_collected(old self)
+
   if @is_busy { return }
   if @history.is_due(schedule, @size_from(:young)) {
     generation = @history.next(schedule, @sizes())
@@ -263,6 +268,7 @@ pub fn Heap.collect(edit self, generation: Generation = :oldest) -> Report {
 
   // All that an outside holder reaches survives, and every count is as exact as it was.
   claim @spares(old self, (old self).web()) and @keeps_holders(old self)
+  claim @has_only_freed(old self)
 
   // The rest of the group gets its cleanup calls, and is freed if those are quiet.
   claim every id: Id {
@@ -271,7 +277,9 @@ pub fn Heap.collect(edit self, generation: Generation = :oldest) -> Report {
     }
   }
 
-  claim if not old @is_busy { result.checked == (old self).group(generation).size }
+  claim if not old @is_busy {
+    result.checked == (old self).group(generation).count(slot => (old self).is_object(slot))
+  }
 
   if @is_busy { return Report {} }
   @is_busy = true
@@ -281,6 +289,7 @@ pub fn Heap.collect(edit self, generation: Generation = :oldest) -> Report {
   survivors = zone_for_survivors(generation)
   start = @ledger.start(zone_of(generation))
   end = @ledger.size()
+  proof holes_make_no_difference(old self, self, generation)
   reachable = @condemn_unreachable(start, end, survivors)
   @clean_up_condemned()
   revived = @free_unless_revived(survivors)
@@ -299,6 +308,18 @@ pub fn Heap.collect(edit self, generation: Generation = :oldest) -> Report {
 // lost, or that seemed lost because references changed. Inside a cleanup call, this does nothing.
 pub fn Heap.collect_step(edit self, budget: Int) -> StepReport {
   require budget >= 1
+  claim @suits_cleanup(old self) and @owes_no_calls(old self)
+
+  // All that an outside holder reaches survives, and every count is as exact as it was. This holds
+  // whatever the round has made of the heap so far.
+  claim @spares(old self, (old self).web()) and @keeps_holders(old self)
+  claim @has_only_freed(old self)
+
+  claim if old @is_busy {
+    identical(self, old self) and result == StepReport {}
+  } else {
+    result.is_finished or result.work >= budget
+  }
 
   var report = StepReport {}
   if @is_busy { return report }
@@ -306,6 +327,9 @@ pub fn Heap.collect_step(edit self, budget: Int) -> StepReport {
   if not @has_round() { @start_round() }
 
   while @has_round() and report.work < budget {
+    invariant @is_busy and @ledger.is_settled() and @ledger.has_no_garbage_zones()
+    invariant @has_only_collected(old self)
+
     report.work += 1
     ready = @round.advance(edit @ledger, Links { cells: @cells })
     if ready is some(start) { @judge(start, edit report) }
@@ -314,5 +338,6 @@ pub fn Heap.collect_step(edit self, budget: Int) -> StepReport {
   report.is_finished = not @has_round()
   if report.is_finished { @history.record(:oldest, 0, @sizes()) }
   @is_busy = false
+  proof freeing_spares(old self, self, (old self).web())
   report
 }

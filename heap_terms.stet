@@ -4,7 +4,7 @@ part of cycles
 
 spec fn Heap.web(self) -> Web { @ledger.web(links_in(@cells)) }
 
-// The slots of a generation and the younger ones.
+// The slots of a generation and the younger ones. Any holes among them have no count and no links.
 spec fn Heap.group(self, generation: Generation) -> [Slot] {
   start = match generation {
     :young => @ledger.start(:young)
@@ -21,6 +21,7 @@ spec fn Heap.is_lost(self, id: Id, generation: Generation) -> Bool {
   @has(id) and group.has(id.slot) and not @web().reaches(group, id.slot)
 }
 
+spec fn Heap.is_object(self, slot: Slot) -> Bool { @ledger.zone(slot) is not none }
 spec fn Heap.is_condemned(self, id: Id) -> Bool { @has(id) and @ledger.zone(id.slot) == :condemned }
 spec fn Heap.calls_for(self, id: Id) -> Int { @called.count_of(id) }
 
@@ -72,6 +73,11 @@ spec fn Heap.has_only_freed(self, before: Heap<T>) -> Bool {
         if @has(id) { @calls_for(id) == before.calls_for(id) }
       }
     }
+}
+
+// What each collection and step keeps to. A series of them does too, and it's enough for `spares`.
+spec fn Heap.has_only_collected(self, before: Heap<T>) -> Bool {
+  @has_only_freed(before) and @owes_no_calls(before) and @keeps_holders(before)
 }
 
 // If the cleanup calls were quiet, the same garbage is there, and only it has had them.

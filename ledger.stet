@@ -83,6 +83,14 @@ pub type Ledger {
   claim @end(:young) <= @order.size <= @headers.size <= max_slots
   claim positions_agree(@order, @headers)
 
+  // A round is part of the oldest zone, and has all the holes.
+  claim @round_end <= @end(:oldest)
+  claim every header in @headers {
+    if header.is_hole {
+      header.position < @round_end and header.count == 0 and header.is_dying
+    }
+  }
+
   // The stack has each dying object once, apart from the one that's leaving.
   claim @stacked.size == @dying_size and is_threaded(@headers, @dying_top, @stacked)
   claim every slot in @stacked { @zone(slot) is not none and @headers[slot].is_dying }
@@ -91,13 +99,15 @@ pub type Ledger {
   }
 
   claim every slot, header in @headers {
-    if header.position < @size() and header.is_dying {
+    if header.position < @size() and header.is_dying and not header.is_hole {
       @stacked.has(u32(slot)) or @leaving == u32(slot)
     }
   }
 
-  // Only the objects on the stack use their scratch words between searches.
-  claim every slot, header in @headers { header.scratch == 0 or @stacked.has(u32(slot)) }
+  // Only the objects on the stack or in a round use their scratch words between searches.
+  claim every slot, header in @headers {
+    header.scratch == 0 or @stacked.has(u32(slot)) or header.position < @round_end
+  }
 
   // No object whose count has reached zero is forgotten.
   claim every header in @headers {
@@ -172,15 +182,17 @@ pub fn Ledger.add(edit self) -> Slot {
 // A method that has a `proved require` is `internal`. If it were `pub`, each user's release would
 // have to prove that, and with it most of the package's claims.
 internal fn Ledger.remove(edit self, slot: Slot) {
-  proved require @leaving == slot
+  proved require @leaving == slot and @count(slot) == 0
   claim @entry(slot) is none and @keeps_others(old self, slot) and @leaving is none
+  claim @round_end == old @round_end
 
   var position = @position(slot)
+  is_young = position >= @start(:young)
   @removals += 1
   @leaving = proof_only(none)
 
   // Most objects die young, and this saves them the tests for the other zones.
-  if position >= @start(:young) {
+  if is_young {
     @ends[Int(Zone.young)] -= 1
     swap_places(edit @order, edit @headers, position, @ends[Int(Zone.young)])
     return
@@ -197,6 +209,11 @@ internal fn Ledger.remove(edit self, slot: Slot) {
     invariant @order.size == old @order.size and @headers[slot].position == position
     invariant @ends[0] <= @ends[1] <= @ends[2] <= @ends[3] <= @ends[4] <= @order.size
     invariant zone == 0 or position >= @ends[zone - 1]
+    invariant @round_end <= position and @round_end <= @ends[0]
+    invariant every other, header in old @headers {
+      if header.position < @round_end { @headers[other].position == header.position }
+    }
+
     invariant every other in 0..@headers.size {
       other == slot
         or zone_at(@ends, @headers[other].position)
@@ -300,7 +317,8 @@ fn swap_places(edit order: [Slot], edit headers: [Header], first: Int, second: I
   headers[order[second]].position = u32(second)
 }
 
-pub fn Ledger.increment(edit self, slot: Slot) {
+internal fn Ledger.increment(edit self, slot: Slot) {
+  proved require @zone(slot) is not none
   claim @count(slot) == (old self).count(slot) + 1
   claim others_are_unchanged(old @headers, @headers, slot)
   claim @zone(slot) == (old self).zone(slot) and @keeps_others(old self, slot)

@@ -5,14 +5,15 @@ part of ledger
 // What the ledger records about one object.
 pub spec data Entry { zone: Zone, count: Int, is_cleaned: Bool }
 
-// A vacant slot has no entry.
+// A vacant slot has no entry, and nor does a hole.
 pub spec fn Ledger.entry(self, slot: Int) -> Entry? {
   zone = try @zone(slot)
   Entry { zone, count: @headers[slot].count, is_cleaned: @headers[slot].is_cleaned }
 }
 
 pub spec fn Ledger.zone(self, slot: Int) -> Zone? {
-  if 0 <= slot < @headers.size { zone_at(@ends, @headers[slot].position) } else { none }
+  is_object = 0 <= slot < @headers.size and not @headers[slot].is_hole
+  if is_object { zone_at(@ends, @headers[slot].position) } else { none }
 }
 
 // The number of slots, whether or not they're in use.
@@ -41,6 +42,7 @@ pub spec fn Ledger.has_promoted(self, before: Ledger, start: Int, boundary: Int,
   same_records(before.headers, @headers)
     and moved_within(before.headers, @headers, start, end)
     and @end(:middle) == boundary
+    and @round_end == before.round_end
     and @size() == before.size()
     and @end(:cleaned) == max(before.end(:cleaned), boundary)
     and @end(:condemned) == max(before.end(:condemned), boundary)
@@ -56,6 +58,37 @@ spec fn Ledger.counts(self) -> [Int] {
 
 pub spec fn Ledger.keeps_others(self, before: Ledger, changed: Slot) -> Bool {
   every slot: Slot { slot == changed or @entry(slot) == before.entry(slot) }
+}
+
+// Each object has the same zone, count and record of its cleanup call, and none is dying.
+pub spec fn Ledger.keeps_entries(self, before: Ledger) -> Bool {
+  @keeps_objects(before) and every slot: Slot { @entry(slot) == before.entry(slot) }
+}
+
+// The same, except that objects may have changed zones.
+pub spec fn Ledger.keeps_objects(self, before: Ledger) -> Bool {
+  @is_settled()
+    and @capacity() == before.capacity()
+    and @counts() == before.counts()
+    and every slot: Slot {
+      (@zone(slot) is none) == (before.zone(slot) is none)
+        and @is_cleaned(slot) == before.is_cleaned(slot)
+    }
+}
+
+// Only the line between the oldest and middle generations has changed, and who's on each side of
+// it.
+pub spec fn Ledger.has_aged(self, before: Ledger) -> Bool {
+  @suspects() == before.suspects()
+    and @counts() == before.counts()
+    and @capacity() == before.capacity()
+    and @leaving == before.leaving
+    and @dying_size == before.dying_size
+    and every slot: Slot {
+      @is_cleaned(slot) == before.is_cleaned(slot)
+        and (@zone(slot) == before.zone(slot)
+          or (@zone(slot) == :oldest and before.zone(slot) == :middle))
+    }
 }
 
 pub spec fn Ledger.is_dying(self, slot: Slot) -> Bool {
@@ -107,7 +140,9 @@ pub spec fn Ledger.same_objects(self, before: Ledger) -> Bool {
     and @leaving == before.leaving
     and @headers.size == before.headers.size
     and every slot, header in before.headers {
-      @headers[slot].position == header.position and @headers[slot].is_cleaned == header.is_cleaned
+      @headers[slot].position == header.position
+        and @headers[slot].is_cleaned == header.is_cleaned
+        and @headers[slot].is_hole == header.is_hole
     }
 }
 

@@ -12,6 +12,7 @@ pub type Step =
   | release(Ref)
   | replace(Id, Node)
   | collect(Generation)
+  | collect_step(Int)
   | reschedule(Schedule?)
   | stop
 
@@ -42,6 +43,7 @@ pub fn follow_script(edit heap: Heap<Node>) {
       :release(reference) => heap.release(reference)
       :replace(id, node) => heap.get(id) = node
       :collect(generation) => _ = heap.collect(generation)
+      :collect_step(budget) => _ = heap.collect_step(budget)
       :reschedule(schedule) => heap.schedule = schedule
       :stop => return
     }
@@ -54,4 +56,10 @@ pub fn release_and_collect(edit heap: Heap<shapes.Node>, take root: Ref, generat
 
   heap.release(root)
   _ = heap.collect(generation)
+}
+
+pub fn take_step(edit heap: Heap<shapes.Node>, budget: Int) {
+  claim never allocates
+
+  _ = heap.collect_step(budget)
 }

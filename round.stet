@@ -33,6 +33,7 @@ pub fn Round.new() -> Round { Round {} }
 // that starts. It ends where the round does, and the caller has to take it out of the round.
 internal fn Round.advance(edit self, edit ledger: Ledger, graph: any Graph) -> Size? {
   proved require ledger.is_settled()
+  claim ledger.keeps_entries(old ledger)
 
   match @phase {
     :counting => @count_links(edit ledger, graph)
@@ -46,10 +47,15 @@ internal fn Round.advance(edit self, edit ledger: Ledger, graph: any Graph) -> S
 
 fn Round.count_links(edit self, edit ledger: Ledger, graph: any Graph) {
   proved require ledger.is_settled()
+  claim ledger.keeps_entries(old ledger)
 
   slot = ledger.slot_at(@cursor)
   if not ledger.is_hole(slot) {
-    graph.each_target(slot, target => ledger.add_to_tally(target))
+    graph.each_target(slot, target => {
+      invariant ledger.keeps_entries(old ledger)
+
+      ledger.add_to_tally(target)
+    })
   }
 
   @cursor += 1
@@ -61,11 +67,16 @@ fn Round.count_links(edit self, edit ledger: Ledger, graph: any Graph) {
 
 fn Round.mark(edit self, edit ledger: Ledger, graph: any Graph) {
   proved require ledger.is_settled()
+  claim ledger.keeps_entries(old ledger)
 
   if @frontier < ledger.round_end {
     slot = ledger.slot_at(ledger.round_end - 1)
     if not ledger.is_hole(slot) {
-      graph.each_target(slot, target => @reach(edit ledger, target))
+      graph.each_target(slot, target => {
+        invariant ledger.keeps_entries(old ledger)
+
+        @reach(edit ledger, target)
+      })
     }
 
     ledger.shrink_round()
@@ -84,6 +95,9 @@ fn Round.mark(edit self, edit ledger: Ledger, graph: any Graph) {
 
 // Queues an object to have its links followed, unless it's been reached or isn't in the round.
 fn Round.reach(edit self, edit ledger: Ledger, slot: Slot) {
+  proved require ledger.is_settled()
+  claim ledger.keeps_entries(old ledger)
+
   position = ledger.position(slot)
   if position >= @frontier { return }
   if position < @cursor {
@@ -96,12 +110,17 @@ fn Round.reach(edit self, edit ledger: Ledger, slot: Slot) {
 }
 
 fn Round.gather(edit self, edit ledger: Ledger, graph: any Graph) {
+  proved require ledger.is_settled()
+  claim ledger.keeps_entries(old ledger)
+
   slot = ledger.slot_at(@cursor)
   ledger.set_starts_structure(slot, @cursor == @frontier)
   @cursor += 1
   @frontier = max(@frontier, @cursor)
   if not ledger.is_hole(slot) {
     graph.each_target(slot, target => {
+      invariant ledger.keeps_entries(old ledger)
+
       position = ledger.position(target)
       if @frontier <= position < ledger.round_end {
         ledger.swap_in_round(position, @frontier)
@@ -115,6 +134,7 @@ fn Round.gather(edit self, edit ledger: Ledger, graph: any Graph) {
 
 fn Round.find_last_structure(edit self, edit ledger: Ledger) -> Size? {
   proved require ledger.is_settled()
+  claim ledger.keeps_entries(old ledger)
 
   @cursor -= 1
   slot = ledger.slot_at(@cursor)

@@ -20,7 +20,7 @@ internal fn Ledger.separate(edit self, graph: any Graph, start: Size, end: Size)
 
   claim same_counts(old @headers, @headers) and stays_cleaned(old @headers, @headers)
   claim same_records(old @headers, @headers) and moved_within(old @headers, @headers, start, end)
-  claim @ends == old @ends and start <= result <= end
+  claim @ends == old @ends and @round_end == old @round_end and start <= result <= end
 
   // It keeps all that an outside holder reaches, and nothing else.
   claim every slot in members { (@position(slot) < result) == seen.reaches(members, slot) }
@@ -47,7 +47,8 @@ fn count_inside_links(
   start: Size,
   seen: ProofOnly<Web>,
 ) {
-  proved require seen.links == graph.links() and every header in headers { header.scratch == 0 }
+  proved require seen.links == graph.links()
+  proved require every header in headers { header.position < start or header.scratch == 0 }
   claim has_counted(old headers, headers, seen, group, start, group, [])
 
   for done, slot in group {
@@ -77,9 +78,9 @@ fn mark_unreachable(
 ) -> Size {
   proved require seen.links == graph.links() and is_group(headers, seen, group, start)
   proved require has_counted(headers, headers, seen, group, start, group, [])
-  claim only_scratched(old headers, headers) and has_marked(headers, seen, group, start)
+  claim only_scratched(old headers, headers, start) and has_marked(headers, seen, group, start)
   claim if result == 0 {
-    every header in headers { header.scratch == 0 }
+    every header in headers { header.position < start or header.scratch == 0 }
   }
 
   var unreachable = 0

@@ -18,6 +18,8 @@ fn Heap.has_round(self) -> Bool { @ledger.round_end > 0 }
 // Collects the round's objects from `start` on, as a group of their own.
 fn Heap.judge(edit self, start: Size, edit report: StepReport) {
   proved require @is_busy and @ledger.is_settled()
+  claim @is_busy and @ledger.is_settled() and @ledger.has_no_garbage_zones()
+  claim @has_only_collected(old self)
 
   suspects = @ledger.round_end - start
   @ledger.set_aside(start)
@@ -31,6 +33,7 @@ fn Heap.judge(edit self, start: Size, edit report: StepReport) {
   @clean_up_condemned()
   revived = @free_unless_revived(:middle)
   @ledger.make_oldest(revived)
+  prove @has_only_freed(old self)
   @free_any_dying()
 
   unreachable = end - first - reachable

@@ -2,9 +2,11 @@
 
 part of ledger
 
-spec fn only_scratched(before: [Header], after: [Header]) -> Bool {
+// The objects before `start` may be in a round, so their scratch words are left alone.
+spec fn only_scratched(before: [Header], after: [Header], start: Int) -> Bool {
   after.size == before.size and every slot, header in before {
     after[slot] == Header { ..header, scratch: after[slot].scratch }
+      and (header.position >= start or after[slot].scratch == header.scratch)
   }
 }
 
@@ -33,9 +35,9 @@ spec fn has_counted(
   done: [Slot],
   visited: [Slot],
 ) -> Bool {
-  only_scratched(before, headers) and every slot: Slot {
-    if slot < headers.size {
-      is_member = start <= headers[slot].position < start + group.size
+  only_scratched(before, headers, start) and every slot: Slot {
+    if slot < headers.size and headers[slot].position >= start {
+      is_member = headers[slot].position < start + group.size
       headers[slot].scratch
         == if is_member { seen.links_from(done, slot) + visited.count_of(slot) } else { 0 }
     }
@@ -75,7 +77,7 @@ spec fn Progress.has_scanned(self, header: Header) -> Bool {
 // Each object that has been scanned is lost, or is waiting for its links to be followed, or has had
 // all of its targets kept. `following` has the one that's partway through that, if any.
 spec fn Progress.describes(self, headers: [Header], unreachable: Int, following: [Slot]) -> Bool {
-  only_scratched(@before, headers)
+  only_scratched(@before, headers, @start)
     and unreachable == @lost.size()
     and (every slot: Slot {
       if slot < headers.size { @explains(slot, headers[slot]) } else { not @lost.has(slot) }
@@ -96,7 +98,8 @@ spec fn Progress.explains(self, slot: Slot, header: Header) -> Bool {
     return @has_scanned(header) and scratch == passed_over and @seen.remainder(@group, slot) == 0
   }
 
-  if not @start <= header.position < @start + @group.size { return scratch == 0 }
+  if header.position < @start { return true }
+  if header.position >= @start + @group.size { return scratch == 0 }
   is_reached = @seen.reaches(@group, slot)
   if @has_scanned(header) {
     is_reached and scratch != passed_over and (scratch == 0 or @stack.has(slot))
@@ -117,20 +120,19 @@ spec fn Progress.keeps(self, headers: [Header], slots: [Slot]) -> Bool {
   every slot in slots {
     slot < headers.size
       and not @lost.has(slot)
-      and (@has_scanned(headers[slot]) or headers[slot].scratch == 0)
+      and (headers[slot].position < @start + @scanned or headers[slot].scratch == 0)
   }
 }
 
 // Just the unreachable members are marked. They have no outside holder, and no link from the rest.
 spec fn has_marked(headers: [Header], seen: Web, group: [Slot], start: Int) -> Bool {
-  (every header in headers {
-    start <= header.position < start + group.size or header.scratch == 0
-  })
+  (every header in headers { header.position < start + group.size or header.scratch == 0 })
     and every slot in group {
       slot < headers.size
         and if seen.reaches(group, slot) {
           headers[slot].scratch == 0 and every target in seen.targets(slot) {
-            target < headers.size and headers[target].scratch == 0
+            target < headers.size
+              and (headers[target].position < start or headers[target].scratch == 0)
           }
         } else {
           headers[slot].scratch == passed_over and seen.remainder(group, slot) == 0

@@ -61,6 +61,26 @@ pub proof fn links_from_part(web: Web, part: [Slot], whole: [Slot], target: Slot
   }
 }
 
+// Adding slots that have no links to a group takes nothing out of reach.
+pub proof fn part_reaches_no_more(web: Web, part: [Slot], whole: [Slot]) {
+  require has_no_repeats(part), has_no_repeats(whole), every slot in part { whole.has(slot) }
+  require every slot in whole { part.has(slot) or web.targets(slot).is_empty() }
+  claim every slot: Slot {
+    if web.reaches(part, slot) { web.reaches(whole, slot) }
+  }
+
+  prove every slot: Slot {
+    every path: Path {
+      if web.leads_to(part, path.slots, slot) { web.reaches(whole, slot) }
+    }
+  } by {
+    if web.leads_to(part, path.slots, slot) {
+      links_from_part(web, part, whole, path.slots[0])
+      path_reaches(web, whole, path, slot)
+    }
+  }
+}
+
 pub proof fn reached_keep_counts(before: Web, after: Web, all: [Slot]) {
   require has_no_repeats(all), before.counts_all_links()
   require every slot, targets in before.links {
