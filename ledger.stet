@@ -205,15 +205,10 @@ internal fn Ledger.remove(edit self, slot: Slot) {
   }
 
   for zone in 0..zone_count {
-    invariant positions_agree(@order, @headers) and only_moved(old @headers, @headers)
     invariant @order.size == old @order.size and @headers[slot].position == position
     invariant @ends[0] <= @ends[1] <= @ends[2] <= @ends[3] <= @ends[4] <= @order.size
     invariant zone == 0 or position >= @ends[zone - 1]
     invariant @round_end <= position and @round_end <= @ends[0]
-    invariant every other, header in old @headers {
-      if header.position < @round_end { @headers[other].position == header.position }
-    }
-
     invariant every other in 0..@headers.size {
       other == slot
         or zone_at(@ends, @headers[other].position)
@@ -279,7 +274,6 @@ internal fn Ledger.remove_cleaned(edit self) {
   for offset in 0..min(end - start, size - end) {
     // The first `offset` cleaned objects have changed places with as many of the last young ones.
     invariant positions_agree(@order, @headers) and only_moved(old @headers, @headers)
-    invariant @order.size == old @order.size
     invariant every slot, header in old @headers {
       was = header.position
       is_swapped = start <= was < start + offset or size - offset <= was < size

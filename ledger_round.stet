@@ -67,11 +67,7 @@ internal fn Ledger.abandon_round(edit self) {
   proved require @is_settled()
   claim @keeps_entries(old self) and @round_end == 0
 
-  while @round_end > 0 {
-    invariant @keeps_entries(old self)
-
-    @shrink_round()
-  }
+  while @round_end > 0 { @shrink_round() }
 }
 
 // Takes the round's objects from `start` on, and moves them to the cleaned zone to be searched.
@@ -80,8 +76,6 @@ internal fn Ledger.set_aside(edit self, start: Size) {
   claim @keeps_objects(old self)
 
   while @round_end > start {
-    invariant @keeps_objects(old self)
-
     is_object = not @is_hole(@order[@round_end - 1])
     @shrink_round()
     if is_object { @set_aside_one(@round_end) }

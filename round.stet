@@ -51,11 +51,7 @@ fn Round.count_links(edit self, edit ledger: Ledger, graph: any Graph) {
 
   slot = ledger.slot_at(@cursor)
   if not ledger.is_hole(slot) {
-    graph.each_target(slot, target => {
-      invariant ledger.keeps_entries(old ledger)
-
-      ledger.add_to_tally(target)
-    })
+    graph.each_target(slot, target => ledger.add_to_tally(target))
   }
 
   @cursor += 1
@@ -72,11 +68,7 @@ fn Round.mark(edit self, edit ledger: Ledger, graph: any Graph) {
   if @frontier < ledger.round_end {
     slot = ledger.slot_at(ledger.round_end - 1)
     if not ledger.is_hole(slot) {
-      graph.each_target(slot, target => {
-        invariant ledger.keeps_entries(old ledger)
-
-        @reach(edit ledger, target)
-      })
+      graph.each_target(slot, target => @reach(edit ledger, target))
     }
 
     ledger.shrink_round()
@@ -119,8 +111,6 @@ fn Round.gather(edit self, edit ledger: Ledger, graph: any Graph) {
   @frontier = max(@frontier, @cursor)
   if not ledger.is_hole(slot) {
     graph.each_target(slot, target => {
-      invariant ledger.keeps_entries(old ledger)
-
       position = ledger.position(target)
       if @frontier <= position < ledger.round_end {
         ledger.swap_in_round(position, @frontier)
