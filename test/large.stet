@@ -3,6 +3,7 @@ import cycles { Heap, Report }
 import ../bench/shapes { Node, Shape }
 
 const size = 2_000_000
+const budget = 10_000
 
 fn is_collected_exactly(shape: Shape) -> Bool {
   var heap = Heap<Node>.new(0)
@@ -16,9 +17,29 @@ fn is_collected_exactly(shape: Shape) -> Bool {
   heap.size() == 0 and heap.host == size
 }
 
+// Returns whether a round ended within its limit of steps, none of which had more work than `most`.
+fn takes_round(edit heap: Heap<Node>, most: Int) -> Bool {
+  for _ in 0..1 + 20 * heap.size() / budget {
+    step = heap.collect_step(budget)
+    if step.work > most { return false }
+    if step.is_finished { return true }
+  }
+
+  false
+}
+
+fn is_collected_in_steps(shape: Shape) -> Bool {
+  var heap = Heap<Node>.new(0)
+  root = shapes.build(edit heap, shape, size)
+  if not takes_round(edit heap, budget) or heap.size() != size or heap.host != 0 { return false }
+
+  heap.release(root)
+  takes_round(edit heap, budget + 20 * size) and heap.size() == 0 and heap.host == size
+}
+
 fn main() -> u8 {
   for shape in Shape.all {
-    if not is_collected_exactly(shape) {
+    if not (is_collected_exactly(shape) and is_collected_in_steps(shape)) {
       Console.print("the {shape} was collected wrongly")
       return 1
     }

@@ -13,6 +13,15 @@ test "a collection allocates nothing, whatever shape the links have" {
   expect heap.size() == 0
 }
 
+test "nor does a round of steps" {
+  var heap = Heap<Node>.new(0, none)
+  root = shapes.build(edit heap, each(Shape.all), 10_000)
+  _ = shapes.build(edit heap, :ring, 100)
+  heap.release(root)
+  expect sim.bytes_allocated(() => while not heap.collect_step(100).is_finished {}) == 0
+  expect heap.size() == 100
+}
+
 fn lose_rings(edit heap: Heap<Node>) {
   for _ in 0..10_000 {
     ring = shapes.build(edit heap, :ring, 2)

@@ -118,7 +118,13 @@ type Step =
   | release_kept
   | collect(Generation)
 
-data Pair { heap: Heap<Node>, roots: List<Ref> = [], ids: List<Id> = [], model: Model = Model {} }
+data Pair {
+  heap: Heap<Node>,
+  step_budget: Int?,  // With a budget, each full collection that's asked for is a round of steps.
+  roots: List<Ref> = [],
+  ids: List<Id> = [],
+  model: Model = Model {},
+}
 
 fn Pair.apply(edit self, step: Step) {
   alive = @model.alive()
@@ -160,15 +166,19 @@ fn Pair.apply(edit self, step: Step) {
     }
     :collect(generation) => {
       expected = @model.collect_on_request(@heap.schedule, Int(generation))
-      expect @heap.collect(generation) == expected
+      if generation is :oldest and @step_budget is some(budget) {
+        while not @heap.collect_step(budget).is_finished {}
+      } else {
+        expect @heap.collect(generation) == expected
+      }
     }
   }
 
   @model.free_unreferenced()
 }
 
-fn expect_agreement(steps: [Step], schedule: Schedule? = none) {
-  var pair = Pair { heap: new_heap(schedule) }
+fn expect_agreement(steps: [Step], schedule: Schedule? = none, step_budget: Int? = none) {
+  var pair = Pair { heap: new_heap(schedule), step_budget }
   for step in steps {
     pair.apply(step)
     expect pair.heap.size() == pair.model.alive().size
@@ -224,4 +234,12 @@ test "they agree on when to collect, and on which generation" (seed: u32) {
   })
 
   expect_agreement(steps, schedule)
+}
+
+// Nothing revives itself here, since a round may spare what a revived object reaches with no call.
+test "they agree if each full collection is a round of steps" (seed: u32) {
+  var rng = random.new(seed)
+  schedule = Schedule { young_limit: 1 + rng.below(3), ratio: 1 + rng.below(2) }
+  steps = long_run(edit rng).map(step => if step is :insert(_) { Step.insert(false) } else { step })
+  expect_agreement(steps, schedule, 1 + rng.below(30))
 }
