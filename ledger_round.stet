@@ -31,9 +31,11 @@ pub fn Ledger.swap_in_round(edit self, first: Size, second: Size) {
 }
 
 // Counts one link to a slot, if that's in the round.
-internal fn Ledger.add_to_tally(edit self, slot: Slot) {
-  proved require @is_settled()
-  claim @keeps_entries(old self)
+//
+// This is called from a closure, where a user's proofs couldn't meet a `proved require`.
+pub fn Ledger.add_to_tally(edit self, slot: Slot) {
+  require not @has_dying()
+  claim if (old self).is_settled() { @keeps_entries(old self) }
 
   // There's no limit to how often the host can move one Ref ahead of the count.
   edit header = @headers[slot]

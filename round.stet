@@ -87,8 +87,7 @@ fn Round.mark(edit self, edit ledger: Ledger, graph: any Graph) {
 
 // Queues an object to have its links followed, unless it's been reached or isn't in the round.
 fn Round.reach(edit self, edit ledger: Ledger, slot: Slot) {
-  proved require ledger.is_settled()
-  claim ledger.keeps_entries(old ledger)
+  claim if (old ledger).is_settled() { ledger.keeps_entries(old ledger) }
 
   position = ledger.position(slot)
   if position >= @frontier { return }
