@@ -49,3 +49,12 @@ test "the total of the counts follows each way of making and losing a reference"
   heap.release(held)
   expect heap.ledger.references == 0
 }
+
+test "the schedule doesn't count a round's holes as objects" {
+  var heap = new_heap()
+  _ = add_ring(edit heap, 3)
+  passing = add(edit heap)
+  _ = heap.collect_step(1)
+  heap.release(passing)
+  expect heap.ledger.holes == 1 and heap.sizes().oldest == 3
+}

@@ -175,3 +175,17 @@ test "rounds keep up with the garbage, whatever the host asks for in each frame"
     expect heap.size() <= 3 * 100 * 10
   }
 }
+
+test "young collections go on during a round that the schedule started" {
+  var heap = new_heap()
+  _ = add_ring(edit heap, 10_000)
+  _ = heap.collect(:middle)
+  heap.schedule = Schedule { young_limit: 5, ratio: 1, full_in_steps: true }
+  for _ in 0..400 {
+    ring = add_ring(edit heap, 1)
+    heap.release(ring)
+
+    // The round's start takes in one young generation, which has to wait for its end.
+    expect heap.size() <= 10_000 + 2 * 5
+  }
+}

@@ -87,6 +87,7 @@ test "a lost object that's retained after any step is spared by that round" {
   found = heap.retain(id)
   if not is_finished { _ = finish_round(edit heap, 1) }
   expect heap.host.cleaned.is_empty() and heap.size() == 12
+  expect heap.collect(:middle) == Report {}
 
   heap.release(found)
   _ = finish_round(edit heap, 1)
