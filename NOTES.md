@@ -1,18 +1,9 @@
 # Notes
 
 ## Open questions
-- **Which limit gives way when a round's garbage holds newer objects?** An object is freed as soon
-  as its count is zero, so a step may have to free any number that were made during the round. Then
-  the budget and the limit of 1 + 20 × N ÷ budget steps can't both hold. We keep the budget, and
-  those objects add to N.
-- **Is freeing what a cleanup call released part of a step's work?** We took "what cleanup calls do
-  themselves" to be their own code. The step frees what they let go of, so it counts that, along
-  with the structure that it was judging.
-- **Is a lost object "unreachable from a round's start onward" if the host changes the links to it,
-  by ids?** We took it not to be, since the host had a Ref to it in hand. It may wait for the next
-  round. No step could tell a Ref that moves between two lost objects from one that's held.
-- **May an insert pass 100,000 units if young garbage held the last references to many old objects?**
-  It does, since young and middle collections work as before, and free those at once.
+- **Must I be able to list what's held when I can only read the heap?** `count` can be asked then, but
+  `list_held` needs a heap that it may edit, as a cleanup call has. To take linear time with no memory
+  of its own, it has to work in the objects' bookkeeping, which it leaves as it found it.
 
 ## Rules that must always hold
 1. An object that I hold from outside survives, along with everything it reaches. Only an object
@@ -30,6 +21,8 @@
    the round's end.
 10. A step keeps to its budget however large the heap is, apart from one structure that has to be
     judged whole, for which it may take 20 more units an object.
+11. The list of what's held has each object that's held from outside once, with exactly the number of
+    references to it that are outside the heap, and has no other object.
 
 ## Other rules
 - Cleanup calls come in no promised order, and can't fail. In each, the object and all that it
@@ -49,13 +42,24 @@
   held their last references.
 - A round covers the objects that are there at its start, which are oldest from then on. Over N
   objects, it takes at most 1 + 20 × N ÷ budget steps. A budget below 1 is refused.
+- Newer objects that a step frees add to its round's N, so that the step keeps to its budget. Freeing
+  what a cleanup call released is part of a step's work.
+- A lost object may wait for the next round if I change the links to it, by ids.
 - Young and middle collections leave a round as it is. A whole full collection ends it.
 - A finished round counts as a full collection for the schedule. One that's under way doesn't, so
   without `full_in_steps`, a whole one can fall due and end it.
 - With `full_in_steps`, a full collection that falls due starts a round, and inserts carry on any
   round. With the default numbers, no insert does more than 100,000 units, apart from one structure.
   So a young or middle group that's over twice its usual size (23,000 objects, by default) joins the
-  oldest generation unchecked, and its garbage waits for a round.
+  oldest generation unchecked, and its garbage waits for a round. An insert may still pass the limit
+  if young garbage held the last references to many old objects.
+- I can list what's held at any time, even between steps or in a cleanup call. That changes nothing,
+  so it frees nothing, makes no cleanup call, and is neither a collection nor a step. It allocates
+  only the list, and takes time in proportion to the objects and links.
+- A link from any object that hasn't been freed is inside the heap, even if that object is lost or
+  is waiting to be freed. The Refs in a value that's being inserted are outside until it's stored.
+- Listing what's held is refused if any object has more links to it than references, or if a link
+  leads to a vacant slot.
 - Only an insert starts a collection by itself, and young objects that have been freed don't count
   toward it.
 - Dropping a heap makes no cleanup calls. To have them, release your references, and collect until
