@@ -84,6 +84,9 @@ pub data StepReport {
   revived: Size = 0,
 }
 
+// An object that's held from outside the heap, and the number of references that hold it so.
+pub data Held { id: Id, holders: Size }
+
 pub type Heap<T: Object> {
   pub host: T.Host,
   pub schedule: Schedule?,  // With none, the heap only collects when it's asked to.
@@ -225,6 +228,17 @@ pub fn Heap.count(self, id: Id) -> Size {
   claim @is_busy or result > 0
 
   @ledger.count(id.slot)
+}
+
+// Returns each object that has an outside holder, in no promised order. Its holders are its count,
+// less the links to it from all the objects. This panics if there are more links than that allows.
+//
+// It leaves the heap as it was, and only edits it so as to need no memory beyond the list.
+pub fn Heap.list_held(edit self) -> List<Held> {
+  @ledger.list_held(Links { cells: @cells }, (slot, holders) => Held {
+    id: Id { slot, version: @cells[slot].version },
+    holders,
+  })
 }
 
 // Returns one more reference to an object.

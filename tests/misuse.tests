@@ -92,3 +92,41 @@ test "a collection panics if it's shown more links than there are references" {
     _ = heap.collect()
   }) fails tasks.StopReport { reason: :panic, .. }
 }
+
+test "listing what's held panics if it's shown more links than there are references" {
+  sim.allow_panics(1)
+  expect tasks.isolated(() => {
+    var heap = Heap<VisitsTwice>.new(0, none)
+    b = heap.insert(VisitsTwice {})
+    _ = heap.insert(VisitsTwice { link: b })
+    _ = heap.list_held()
+  }) fails tasks.StopReport { reason: :panic, .. }
+}
+
+// A collection misses this, since it has reached the child before it looks at the child's count.
+test "it does so even if a holder's links lead to that object first" {
+  sim.allow_panics(1)
+  expect tasks.isolated(() => {
+    var heap = Heap<VisitsTwice>.new(0, none)
+    a = heap.insert(VisitsTwice {})
+    b = heap.insert(VisitsTwice {})
+    heap.get(a.id).link = b
+    _ = heap.list_held()
+  }) fails tasks.StopReport { reason: :panic, .. }
+}
+
+test "listing what's held panics if a link leads to a vacant slot" {
+  sim.allow_panics(1)
+  expect tasks.isolated(() => {
+    var heap = new_heap(), other = new_heap()
+    parent = add(edit heap)
+    ring = add_ring(edit heap, 1)  // Its slot is left with a count that's enough to be lowered.
+    heap.release(ring)
+    _ = heap.collect()
+
+    _ = add(edit other)
+    stranger = add(edit other)
+    heap.get(parent.id).links.push(stranger)
+    _ = heap.list_held()
+  }) fails tasks.StopReport { reason: :panic, .. }
+}
