@@ -1,21 +1,15 @@
 // The list of the objects that are held from outside.
-import cycles { Heap, Held, Id, Report }
-import ./nodes { Node, add, add_ring, link, new_heap }
-
-fn expect_held(edit heap: Heap<Node>, expected: [(Id, Int)]) {
-  listed = heap.list_held()
-  expect listed.size == expected.size
-  for (id, holders) in expected { expect listed.has(Held { id, holders }) }
-}
+import cycles { Held, Id, Ref, Report, Schedule }
+import ./nodes { Node, add, add_ring, expect_held, link, new_heap }
 
 test "the list follows an object's retains and releases" {
   var heap = new_heap()
   expect_held(edit heap, [])
   first = add(edit heap)
-  expect_held(edit heap, [(first.id, 1)])
+  expect_held(edit heap, [first.id])
   second = heap.retain(first.id)
   third = heap.retain(first.id)
-  expect_held(edit heap, [(first.id, 3)])
+  expect_held(edit heap, [first.id, first.id, first.id])
 
   heap.release(first)
   heap.release(second)
@@ -26,7 +20,7 @@ test "the list follows an object's retains and releases" {
 test "a lost ring isn't listed, and asking doesn't free it" {
   var heap = new_heap()
   ring = add_ring(edit heap, 2)
-  expect_held(edit heap, [(ring.id, 1)])
+  expect_held(edit heap, [ring.id])
   heap.release(ring)
   expect_held(edit heap, [])
   expect heap.size() == 2 and heap.host.cleaned.is_empty()
@@ -38,10 +32,10 @@ test "each link is subtracted, until it's moved into a variable" {
   a = add(edit heap)
   b = add(edit heap)
   for from in [a.id, a.id, b.id] { link(edit heap, from, b.id) }
-  expect_held(edit heap, [(a.id, 1), (b.id, 1)])
+  expect_held(edit heap, [a.id, b.id])
 
   moved = heap.get(a.id).links.pop() else panic("A has two links")
-  expect_held(edit heap, [(a.id, 1), (moved.id, 2)])
+  expect_held(edit heap, [a.id, moved.id, moved.id])
   expect heap.count(b.id) == 4
 }
 
@@ -52,7 +46,7 @@ test "an overwritten reference is listed, and what it reaches isn't" {
   a = heap.insert(Node { links: [ring] })
   heap.get(a.id).links = []
   expect heap.collect() == Report { checked: 1001 } and heap.size() == 1001
-  expect_held(edit heap, [(a.id, 1), (leaked, 1)])
+  expect_held(edit heap, [a.id, leaked])
 }
 
 test "a link from an older object isn't a holder, and asking promotes nothing" {
@@ -61,6 +55,66 @@ test "a link from an older object isn't a holder, and asking promotes nothing" {
   _ = heap.collect()
   b = add(edit heap)
   heap.get(a.id).links.push(b)
-  expect_held(edit heap, [(a.id, 1)])
+  expect_held(edit heap, [a.id])
   expect heap.collect(:young) == Report { checked: 1 }
+}
+
+test "a cleanup call can ask while other objects are waiting to be freed" {
+  var heap = new_heap()
+  held = add(edit heap)
+  children = List.filled_by(3, _ => heap.insert(Node { actions: [:list_held] }))
+  for child in children { link(edit heap, child.id, held.id) }
+  parent = heap.insert(Node { links: children })
+  heap.release(parent)
+  only = Held { id: held.id, holders: 1 }
+  expect heap.host.held_lists == [[only], [only], [only]]
+  expect heap.size() == 1 and heap.count(held.id) == 1
+}
+
+test "a cleanup call sees the reference by which it revives its ring" {
+  var heap = new_heap()
+  ring = add_ring(edit heap, 3)
+  id = ring.id
+  heap.get(id).actions = [:list_held, :keep(id), :list_held]
+  heap.release(ring)
+  expect heap.collect() == Report { checked: 3, unreachable: 3, revived: 3 }
+  expect heap.host.held_lists == [[], [Held { id, holders: 1 }]]
+}
+
+test "the references in a value are outside until its insert has stored it" {
+  var heap = new_heap(Schedule { young_limit: 2 })
+  child = add(edit heap)
+  id = child.id
+  lost = add_ring(edit heap, 1)
+  heap.get(lost.id).actions = [:list_held]
+  heap.release(lost)
+  parent = heap.insert(Node { links: [child] })
+  expect heap.host.held_lists == [[Held { id, holders: 1 }]]
+  expect_held(edit heap, [parent.id])
+}
+
+test "asking between steps makes no difference to the round" {
+  var heaps = [new_heap(), new_heap()]
+  release_after = each(1..=30)
+  var ids = List<Id>(), passing = List<Ref>()
+  for edit heap in heaps {
+    ids.push(add_ring(edit heap, 3).id)
+    passing.push(add(edit heap))
+    lost = add_ring(edit heap, 4)
+    heap.release(lost)
+  }
+
+  var steps = 0, is_finished = false
+  while not is_finished {
+    expect_held(edit heaps[0], [ids[0]] + passing.first_items(1).map(reference => reference.id))
+    step = heaps[0].collect_step(1)
+    expect step == heaps[1].collect_step(1)
+    is_finished = step.is_finished
+    steps += 1
+    if steps == release_after {
+      for edit heap in heaps { heap.release(passing.remove(0)) }
+    }
+  }
+
+  expect steps >= 30 and heaps[0].size() == 3
 }

@@ -2,7 +2,7 @@
 // stores no counts, and shares no code with the package.
 import cycles { Generation, Heap, Id, Ref, Report, Schedule }
 import random
-import ./nodes { Node, add, link, new_heap, release_kept }
+import ./nodes { Node, add, expect_held, link, new_heap, release_kept }
 
 data ModelObject {
   revives_itself: Bool,
@@ -182,6 +182,7 @@ fn expect_agreement(steps: [Step], schedule: Schedule? = none, step_budget: Int?
   for step in steps {
     pair.apply(step)
     expect pair.heap.size() == pair.model.alive().size
+    expect_held(edit pair.heap, (pair.model.roots + pair.model.kept).map(root => pair.ids[root]))
     references = pair.model.references_from_outside([])
     for number, object in pair.model.objects {
       id = pair.ids[number]

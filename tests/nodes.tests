@@ -1,5 +1,5 @@
 // The objects that the tests use.
-import cycles { Heap, Id, Object, Ref, Report, Schedule, StepReport }
+import cycles { Heap, Held, Id, Object, Ref, Report, Schedule, StepReport }
 
 // What a node's cleanup call does.
 pub type Action =
@@ -12,6 +12,7 @@ pub type Action =
   | adopt_new
   | collect
   | collect_step
+  | list_held
 
 pub data Node { name: Text = "", links: List<Ref> = [], actions: List<Action> = [] }
 
@@ -21,6 +22,7 @@ pub data Journal {
   names_read: List<Text> = [],
   reports: List<Report> = [],
   step_reports: List<StepReport> = [],
+  held_lists: List<List<Held>> = [],
 }
 
 pub Node is Object {
@@ -66,6 +68,10 @@ fn perform(edit heap: Heap<Node>, id: Id, action: Action) {
       report = heap.collect_step(100)
       heap.host.step_reports.push(report)
     }
+    :list_held => {
+      listed = heap.list_held()
+      heap.host.held_lists.push(listed)
+    }
   }
 }
 
@@ -94,4 +100,14 @@ pub fn add_ring(edit heap: Heap<Node>, size: Int) -> Ref {
   (head, tail) = add_chain(edit heap, size)
   link(edit heap, tail, head.id)
   head
+}
+
+// Expects the list of what's held to match the host's references, given as one id for each.
+pub fn expect_held<T: Object>(edit heap: Heap<T>, references: [Id]) {
+  listed = heap.list_held()
+  ids = Set.of(references)
+  expect listed.size == ids.size
+  for id in ids {
+    expect listed.has(Held { id, holders: references.count(other => other == id) })
+  }
 }

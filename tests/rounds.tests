@@ -3,7 +3,7 @@
 // itself.
 import cycles { Generation, Heap, Id, Ref }
 import random
-import ./nodes { Node, add, link, new_heap }
+import ./nodes { Node, add, expect_held, link, new_heap }
 
 data Host {
   rng: random.Rng,
@@ -119,6 +119,7 @@ fn Host.take_round(edit self, budget: Int, actions_per_step: F64) {
     expect @reachable() == reachable
     expect actions_per_step > 0.0 or step.work <= budget + 20 * largest
     @expect_exact_counts()
+    expect_held(edit @heap, @roots.map(root => root.id))
     if step.is_finished { break }
     expect steps_left > 0
     while @rng.chance(actions_per_step / (1.0 + actions_per_step)) { @act() }

@@ -2,6 +2,7 @@
 // themselves. No short model predicts that, so this checks for harm instead.
 import cycles { Generation, Heap, Id, Object, Ref, Schedule }
 import random
+import ./nodes { expect_held }
 
 data Unruly { links: List<Ref> = [] }
 
@@ -110,6 +111,7 @@ fn take_step(edit heap: Heap<Unruly>) {
     }
   }
 
+  expect_held(edit heap, heap.host.roots.map(root => root.id))
   expect_no_harm(heap)
 }
 
