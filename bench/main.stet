@@ -35,6 +35,7 @@ fn time_shape(shape: Shape) {
   time("{shape}: build", () => holder.left = shapes.build(edit heap, shape, size))
   time("{shape}: collect, all alive", () => _ = heap.collect())
   time("{shape}: collect again", () => _ = heap.collect())
+  time("{shape}: list what's held", () => _ = heap.list_held())
   if holder.left.take() is some(root) { heap.release(root) }
   time("{shape}: collect, all garbage", () => _ = heap.collect())
 }

@@ -185,3 +185,11 @@ test "an insert leaves a group that's too large for it to a round" {
   for _ in 0..200 { _ = add_ring(edit heap, 1000) }
   expect not heap.has(lost)
 }
+
+test "listing what's held takes two looks at each object" {
+  var heap = Heap<Bead>.new(0, none)
+  _ = add_ring(edit heap, 1000)
+  _ = lose_ring(edit heap, 500)
+  _ = heap.list_held()
+  expect Meter.looks == 2 * 1500
+}

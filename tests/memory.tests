@@ -22,6 +22,16 @@ test "nor does a round of steps" {
   expect heap.size() == 100
 }
 
+test "listing what's held allocates only the list, at 16 bytes an entry" {
+  var heap = Heap<Node>.new(0, none)
+  root = shapes.build(edit heap, each(Shape.all), 10_000)
+  heap.release(root)
+  expect sim.bytes_allocated(() => _ = heap.list_held()) == 0
+
+  for _ in 0..100 { _ = heap.insert(Node {}) }
+  expect sim.bytes_allocated(() => _ = heap.list_held()) == 100 * 16
+}
+
 fn lose_rings(edit heap: Heap<Node>) {
   for _ in 0..10_000 {
     ring = shapes.build(edit heap, :ring, 2)
