@@ -235,6 +235,26 @@ pub fn Heap.count(self, id: Id) -> Size {
 //
 // It leaves the heap as it was, and only edits it so as to need no memory beyond the list.
 pub fn Heap.list_held(edit self) -> List<Held> {
+  claim identical(self, old self)
+
+  // Each entry is a different object that's held, with just its number of holders.
+  claim every held in result {
+    @has(held.id) and held.holders == @web().holders(held.id.slot) and held.holders > 0
+  }
+
+  claim every j in 0..result.size {
+    every i in 0..j { result[i].id != result[j].id }
+  }
+
+  // No object that's held is left out, and none has more links than references.
+  claim every id: Id {
+    if @has(id) and @web().holders(id.slot) > 0 {
+      any held in result { held.id == id }
+    }
+  }
+
+  claim @web().counts_all_links()
+
   @ledger.list_held(Links { cells: @cells }, (slot, holders) => Held {
     id: Id { slot, version: @cells[slot].version },
     holders,

@@ -1,7 +1,7 @@
 // What the heap knows about each object, apart from its value: its count, and its place in one list
 // of all the slots.
 
-part ledger_terms, ledger_round, search, census, proofs/search_invariants
+part ledger_terms, ledger_round, search, census, proofs/search_invariants, proofs/census_invariants
 
 import ./web { Web }
 

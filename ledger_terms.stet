@@ -27,6 +27,10 @@ pub spec fn Ledger.slots(self, start: Int, end: Int) -> [Slot] {
 
 pub spec fn Ledger.cleaned_slots(self) -> [Slot] { @slots(@start(:cleaned), @end(:cleaned)) }
 
+pub spec fn Ledger.held_slots(self, seen: Web) -> [Slot] {
+  @slots(0, @size()).filter(slot => seen.holders(slot) > 0)
+}
+
 // The garbage that a collection has found, whether or not it has been cleaned up yet.
 pub spec fn Ledger.suspects(self) -> [Slot] { @slots(@start(:cleaned), @end(:condemned)) }
 

@@ -13,6 +13,7 @@ pub type Step =
   | replace(Id, Node)
   | collect(Generation)
   | collect_step(Int)
+  | list_held
   | reschedule(Schedule?)
   | stop
 
@@ -44,6 +45,7 @@ pub fn follow_script(edit heap: Heap<Node>) {
       :replace(id, node) => heap.get(id) = node
       :collect(generation) => _ = heap.collect(generation)
       :collect_step(budget) => _ = heap.collect_step(budget)
+      :list_held => _ = heap.list_held()
       :reschedule(schedule) => heap.schedule = schedule
       :stop => return
     }

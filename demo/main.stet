@@ -32,6 +32,7 @@ fn collect(edit heap: Heap<Table>, situation: Str) {
   Console.print(situation)
   report = heap.collect()
   Console.print("  {report.unreachable} unreachable, {report.revived} revived, {heap.size()} left")
+  for held in heap.list_held() { Console.print("  the {heap.get(held.id).name} is held") }
 }
 
 fn main() {

@@ -103,7 +103,7 @@ pub proof fn reached_keep_counts(before: Web, after: Web, all: [Slot]) {
   closed_off_is_unreached(before, all, SpecSet.of(all).filter(slot => after.count(slot) <= 0))
 }
 
-proof fn links_from_all(web: Web, all: [Slot], target: Slot) {
+pub proof fn links_from_all(web: Web, all: [Slot], target: Slot) {
   require has_no_repeats(all)
   require every slot, targets in web.links {
     targets.is_empty() or any each in all { each == slot }
