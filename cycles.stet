@@ -255,6 +255,11 @@ pub fn Heap.list_held(edit self) -> List<Held> {
 
   claim @web().counts_all_links()
 
+  // Without this step, the proof that none is left out needs a long search.
+  prove every slot: Slot {
+    if @web().holders(slot) > 0 { @ledger.held_slots(@web()).has(slot) }
+  }
+
   @ledger.list_held(Links { cells: @cells }, (slot, holders) => Held {
     id: Id { slot, version: @cells[slot].version },
     holders,
