@@ -368,7 +368,7 @@ pub fn Heap.collect_step(edit self, budget: Int) -> StepReport {
   while @has_round() and report.work < budget {
     // Nothing needs to be known of the round, since each structure is judged afresh.
     invariant @is_busy and @ledger.is_settled() and @ledger.has_no_garbage_zones()
-    invariant @has_only_collected(old self)
+    invariant @has_only_collected(old self)  // This is enough for `spares`, below.
 
     report.work += 1
     ready = @round.advance(edit @ledger, Links { cells: @cells })

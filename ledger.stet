@@ -206,6 +206,8 @@ internal fn Ledger.remove(edit self, slot: Slot) {
 
   for zone in 0..zone_count {
     invariant @order.size == old @order.size and @headers[slot].position == position
+
+    // The zones still follow each other.
     invariant @ends[0] <= @ends[1] <= @ends[2] <= @ends[3] <= @ends[4] <= @order.size
     invariant zone == 0 or position >= @ends[zone - 1]
     invariant @round_end <= position and @round_end <= @ends[0]

@@ -150,8 +150,9 @@ fn move_marked_to_back(edit order: [Slot], edit headers: [Header], start: Size, 
 
   var boundary = start
   for position in start..end {
-    // The marked objects that the loop has passed are at boundary..position.
     invariant positions_agree(order, headers) and start <= boundary <= position
+
+    // The marked objects that the loop has passed are at boundary..position.
     invariant has_sorted(old headers, headers, start, boundary, position)
 
     if replace(edit headers[order[position]].scratch, 0) == passed_over { continue }
