@@ -56,3 +56,9 @@ fn main() {
 }
 END
 stet prove
+
+# The same has to hold if that cleanup call asks what's held.
+sed 's/^  heap.release(frame)$/&; _ = heap.list_held()/' src/main.stet > asking.txt
+grep -q list_held asking.txt
+mv asking.txt src/main.stet
+stet prove
