@@ -49,3 +49,47 @@ You've settled these as limits, and they still act as documented:
 - Lose A, B and C, which each link to themselves, where A links to both others. Have A's cleanup call
   move its Ref to C into B. `collect()` frees all three, but a round leaves C, with no call, for the
   next. So a cleanup call can cause that wait, even if the host does nothing between steps.
+
+## January 2027, a second review, at b91023a
+The code is the same as above, so that review's findings still stand. From a project of its own, I tried:
+- Whether the heap's size levels off, with and without `full_in_steps`, when cleanup calls make cycles
+  and when the host turns the schedule off for a while.
+- Every graph of four objects with every choice of holders, eight times each, in steps of 1. In seven
+  of the eight, the host moved, retained and released references between steps. No reachable object
+  was harmed, and each round freed what was lost at its start, within 20 units an object.
+- Variant and generic objects, a heap inside an object and as another's host, and cleanup calls that
+  wait, write a file, use a port or collect a second heap. All worked.
+- Six ways to forge or copy a Ref, which the compiler refused, and a user's claim on code that collects
+  and takes a step, which was proved.
+- The times of rounds and of later collections, on shapes that the benchmark doesn't have, and the
+  worst insert while a heap grows to 20 million with `full_in_steps`, which took 2 ms.
+
+### Bugs
+1. **With `full_in_steps`, old garbage can go uncollected for good, so the heap grows without limit.**
+   Both inputs use `Schedule { full_in_steps: true }`, and ask for no collection or step.
+   - Input A, loading levels: 500 times, set `heap.schedule` to `none`, make and hold a ring of 30,000,
+     release the ring before it, and put the schedule back. Then make and lose 2,000 rings of two, and
+     insert and release 100,000 objects that have no links.
+   - Input B, which never touches the schedule: 800 times, insert 10,000 objects that have no links,
+     and then release them all. Each one's cleanup call makes a ring of three and releases it. The
+     ring's own cleanup calls do nothing.
+   - Right: the size levels off, and the lost rings get their calls. Rule 2 in NOTES.md says that
+     whatever no holder can reach is freed, and the ticket for steps asked that inserts "keep up with
+     the garbage". NOTES.md lets an oversized group's garbage wait for a round, but not for ever.
+     Without `full_in_steps`, A stays within 390,000 objects, and B has 30,000 after each turn.
+   - Seen in A: `size()` is 3,000,002 after 100 levels and 15,000,002 after 500, with 30,000 alive.
+     No level is ever freed, in 52 million inserts with the schedule on. `collect()` then finds
+     14,970,002 unreachable. With levels of 22,000, or 6,000 rings of two, it stays under 600,000.
+   - Seen in B: `size()` rises by 30,000 a turn to 24,000,000, with nothing alive, and none of those
+     gets its call. Nor does an unrelated old ring of two that was lost beforehand. `list_held()` is
+     empty, so it gives no hint. Batches of 8,000 do the same, but 7,000 and 11,000 level off.
+   - With larger batches some garbage is freed, but too slowly. After 160 batches of 50,000, with rings
+     of ten, the heap has 46,500,000 objects, against 500,000 without `full_in_steps`.
+2. **Minor: one round can make later full collections over ten times as slow.**
+   - Input: with no schedule, make a grid of 2,000 by 2,000 row by row, where each object links to its
+     four neighbors, and hold a corner. Time `collect()`, a round in steps of 10,000, and `collect()`.
+   - Right: README.md says that a round takes "one to four times as long for live objects", and the
+     only later cost that it gives is a tree's collections being "twice as slow".
+   - Seen, in five runs: 37 to 51 ms, then 236 to 330 ms for the round, and then 540 to 617 ms. Further
+     collections are no faster. One object that links to four million others in a shuffled order, as a
+     hash table would, goes from about 70 ms to 800. A ring and a table in order don't slow down.
