@@ -10,6 +10,7 @@ pub type Action =
   | release_links
   | read_links
   | adopt_new
+  | lose_ring(Int)
   | collect
   | collect_step
   | list_held
@@ -59,6 +60,10 @@ fn perform(edit heap: Heap<Node>, id: Id, action: Action) {
     :adopt_new => {
       child = add(edit heap, "new")
       heap.get(id).links.push(child)
+    }
+    :lose_ring(size) => {
+      ring = add_ring(edit heap, size)
+      heap.release(ring)
     }
     :collect => {
       report = heap.collect()

@@ -1,0 +1,115 @@
+// Hosts that make objects where no insert can collect: with the schedule off, or in cleanup calls.
+// These use small schedules, and test/batches.stet has the default one.
+import cycles { Heap, Ref, Schedule }
+import random
+import ./nodes { Node, add, add_ring, new_heap }
+
+type Source = schedule_off | cleanup_calls
+
+// What a host does in each of its turns.
+data Habit {
+  schedule: Schedule,
+  source: Source,
+  rings: Int,
+  ring_size: Int,
+  turns_held: Int,  // For the rings that are made with the schedule off.
+  plain: Int,       // Objects that are released at once.
+  loops: Int,       // Rings of one that are released at once.
+  request: Request,
+}
+
+type Request = nothing | young | middle | step
+
+fn Habit.batch(self) -> Int { @rings * @ring_size }
+
+// The host makes at least one insert with the schedule on for every 20 objects of its batch.
+fn draw_habit(edit rng: random.Rng) -> Habit {
+  rings = 1 + rng.below(1 << rng.below(6))
+  ring_size = 1 + rng.below(20)
+  source = Source.all[rng.below(2)]
+  loops = if rng.chance(0.5) { 0 } else { rng.below(10) }
+  needed = if source is :cleanup_calls { 0 } else { (rings * ring_size).ceil_div(20) }
+  Habit {
+    schedule: Schedule {
+      young_limit: 1 + rng.below(8),
+      ratio: 1 + rng.below(4),
+      full_in_steps: true,
+    },
+    source,
+    rings,
+    ring_size,
+    turns_held: rng.below(3),
+    plain: max(needed - loops, 0) + if rng.chance(0.7) { 0 } else { rng.below(100) },
+    loops,
+    request: if rng.chance(0.5) { :nothing } else { Request.all[rng.below(4)] },
+  }
+}
+
+fn insert_and_release(edit heap: Heap<Node>, times: Int) {
+  for _ in 0..times {
+    passing = add(edit heap)
+    heap.release(passing)
+  }
+}
+
+fn Habit.take_turn(self, edit heap: Heap<Node>, edit held: Deque<Ref>) {
+  match @source {
+    :schedule_off => {
+      heap.schedule = none
+      for _ in 0..@rings { held.push_back(add_ring(edit heap, @ring_size)) }
+      while held.size > @turns_held * @rings and held.pop_front() is some(ring) {
+        heap.release(ring)
+      }
+
+      heap.schedule = @schedule
+    }
+    :cleanup_calls => {
+      makers = List.filled_by(@rings, _ => heap.insert(Node { actions: [:lose_ring(@ring_size)] }))
+      for maker in take makers { heap.release(maker) }
+    }
+  }
+
+  match @request {
+    :nothing => {}
+    :young => _ = heap.collect(:young)
+    :middle => _ = heap.collect(:middle)
+    :step => _ = heap.collect_step(1)
+  }
+
+  insert_and_release(edit heap, @plain)
+  for _ in 0..@loops {
+    ring = add_ring(edit heap, 1)
+    heap.release(ring)
+  }
+}
+
+test "the heap levels off, with up to 20 such objects for each of the host's inserts" (seed: u32) {
+  var rng = random.new(seed)
+  habit = draw_habit(edit rng)
+  var heap = new_heap(habit.schedule), held = Deque<Ref>()
+  lasting = 1 + rng.below(300)
+  _ = add_ring(edit heap, lasting)
+
+  // Any schedule lets some garbage wait for as many young collections as come before a full one.
+  turn = habit.batch() + habit.loops
+  waiting = (habit.schedule.ratio + 1).pow(2) * habit.schedule.young_limit
+  alive = lasting + habit.turns_held * habit.batch()
+  for _ in 0..100 {
+    habit.take_turn(edit heap, edit held)
+    expect heap.size() <= 3 * alive + 6 * turn + 3 * waiting
+  }
+}
+
+test "a lost batch of any size gets its calls, even if no later object stays" (seed: u32) {
+  var rng = random.new(seed)
+  habit = Habit { ..draw_habit(edit rng), turns_held: 0, request: :nothing }
+  var heap = new_heap(habit.schedule), held = Deque<Ref>()
+  lasting = 1 + rng.below(300)
+  _ = add_ring(edit heap, lasting)
+  _ = heap.collect()
+  for _ in 0..1 + rng.below(5) { habit.take_turn(edit heap, edit held) }
+
+  // Only a young generation that isn't full yet may be left.
+  insert_and_release(edit heap, 10 * heap.size())
+  expect heap.size() < lasting + habit.schedule.young_limit
+}
