@@ -23,6 +23,9 @@
     judged whole, for which it may take 20 more units an object.
 11. The list of what's held has each object that's held from outside once, with exactly the number of
     references to it that are outside the heap, and has no other object.
+12. With `full_in_steps` and the default numbers, a heap whose live objects stay bounded stays bounded.
+    That includes objects made in cleanup calls or with the schedule off, up to an average of 20 for
+    each insert that I make myself with it on.
 
 ## Other rules
 - Cleanup calls come in no promised order, and can't fail. In each, the object and all that it
@@ -53,6 +56,8 @@
   So a young or middle group that's over twice its usual size (23,000 objects, by default) joins the
   oldest generation unchecked, and its garbage waits for a round. An insert may still pass the limit
   if young garbage held the last references to many old objects.
+- The round for such a group doesn't wait for ten middle collections, but only for a full collection's
+  two other conditions. Toward those, the group counts as checked, and each insert as one more check.
 - I can list what's held at any time, even between steps or in a cleanup call. That changes nothing,
   so it frees nothing, makes no cleanup call, and is neither a collection nor a step. It allocates
   only the list, and takes time in proportion to the objects and links.

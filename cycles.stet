@@ -155,6 +155,8 @@ pub fn Heap.insert(edit self, take value: T) -> Ref {
   if @schedule is some(schedule) and @has_work_due(schedule) {
     @do_work_due(schedule)
     proof freeing_spares(old self, self, (old self).web())
+  } else if @schedule is none and @has_round() {
+    @history.record_missed_step()
   }
 
   spec before = self
@@ -181,29 +183,40 @@ pub fn Heap.insert(edit self, take value: T) -> Ref {
 }
 
 inline fn Heap.has_work_due(self, schedule: Schedule) -> Bool {
-  @history.is_due(schedule, @size_from(:young)) or (@has_round() and schedule.full_in_steps)
+  @history.is_due(schedule, @size_from(:young))
+    or (schedule.full_in_steps and (@has_round() or @history.has_skipped()))
 }
 
 fn Heap.do_work_due(edit self, schedule: Schedule) {
   claim @is_busy == old @is_busy and @suits_cleanup(old self) and @has_only_collected(old self)
 
-  if @is_busy { return }
+  if @is_busy {
+    if schedule.full_in_steps and @has_round() { @history.record_missed_step() }
+    return
+  }
+
   if @history.is_due(schedule, @size_from(:young)) {
     generation = @history.next(schedule, @sizes())
     if generation is :oldest and schedule.full_in_steps {
-      _ = @collect_step(scheduling.units_per_insert)
+      _ = @collect_step(@history.take_budget())
       return
     }
 
-    if scheduling.is_too_large(schedule, @size_from(zone_of(generation))) {
+    group_size = @size_from(zone_of(generation))
+    if scheduling.is_too_large(schedule, group_size) {
       @ledger.promote(:oldest, @ledger.size())
-      @history.record(:middle, 0, @sizes())
+      @history.record_skip(group_size, @sizes())
     } else {
       _ = @collect(generation)
     }
   }
 
-  if schedule.full_in_steps and @has_round() { _ = @collect_step(scheduling.units_per_insert) }
+  if not schedule.full_in_steps { return }
+  if @has_round() or (@history.has_skipped() and @history.can_afford_full(@sizes())) {
+    _ = @collect_step(@history.take_budget())
+  } else if @history.has_skipped() {
+    @history.record_wait()
+  }
 }
 
 // Says whether an object is still there. The other calls that take an Id panic if it isn't.
@@ -376,7 +389,7 @@ pub fn Heap.collect_step(edit self, budget: Int) -> StepReport {
   }
 
   report.is_finished = not @has_round()
-  if report.is_finished { @history.record(:oldest, 0, @sizes()) }
+  if report.is_finished { @history.record_round_end(@sizes()) }
   @is_busy = false
   proof freeing_spares(old self, self, (old self).web())
   report

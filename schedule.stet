@@ -27,7 +27,11 @@ const references_per_check = 8
 
 // The budget of the step that an insert takes. A round needs at most 20 units for an object, so the
 // heap grows by less than a third during one. That's less than the half that starts the next.
-pub const units_per_insert = 64
+const units_per_insert = 64
+
+// An insert in a cleanup call, or with no schedule, can't take its step. Each later one makes up
+// for this many of those, which is little beside the young collection that it may also run.
+const catch_up_per_insert = 20
 
 // What a full collection's time depends on: the objects in the oldest generation, and the
 // references to all objects, which are at least as many as the links. `in_round` is what's left of
@@ -44,6 +48,12 @@ pub type History {
   // A collection that the user asked for has taken the turn of an older one. Such requests empty
   // the young generation, so the older one can't wait for that to fill.
   is_behind: Bool = false,
+
+  // The objects that joined the oldest generation unchecked, and aren't yet in a round.
+  skipped: Size = 0,
+
+  // The inserts during this round whose steps are still to be made up for.
+  missed_steps: Size = 0,
 }
 
 pub fn History.new() -> History { History {} }
@@ -64,11 +74,15 @@ pub fn History.next(self, schedule: Schedule, sizes: Sizes) -> Generation {
 
 fn History.is_time_for_full(self, schedule: Schedule, sizes: Sizes) -> Bool {
   if schedule.full_in_steps and sizes.in_round > 0 { return false }
+  @middle_runs >= schedule.ratio and @can_afford_full(sizes)
+}
+
+pub fn History.can_afford_full(self, sizes: Sizes) -> Bool {
   can_afford_objects = has_grown(@after_full.oldest, sizes.oldest)
     or @checked_since_full >= sizes.oldest * work_per_oldest_object
   can_afford_links = has_grown(@after_full.references, sizes.references)
     or @checked_since_full * references_per_check >= sizes.references
-  @middle_runs >= schedule.ratio and can_afford_objects and can_afford_links
+  can_afford_objects and can_afford_links
 }
 
 fn has_grown(before: Size, now: Size) -> Bool { now >= before + before / 2 }
@@ -78,6 +92,36 @@ fn has_grown(before: Size, now: Size) -> Bool { now >= before + before / 2 }
 // come from cleanup calls that insert, or from a time with another schedule.
 pub fn is_too_large(schedule: Schedule, group_size: Size) -> Bool {
   schedule.full_in_steps and group_size / schedule.young_limit > 2 * (schedule.ratio + 1)
+}
+
+// Notes that a group was too large, and has joined the oldest generation. It counts as a middle
+// collection, which puts off the next full one's turn, so its round mustn't wait for that turn.
+pub fn History.record_skip(edit self, group_size: Size, sizes: Sizes) {
+  @record(:middle, group_size, sizes)
+  @skipped += group_size
+}
+
+pub fn History.has_skipped(self) -> Bool { @skipped > 0 }
+
+// While skipped objects wait for a round, each insert counts as a check. Otherwise they could wait
+// for good, if all the later objects were freed young.
+pub fn History.record_wait(edit self) { @checked_since_full += 1 }
+
+pub fn History.record_round_start(edit self) { @skipped = 0 }
+
+// Objects that were skipped during a round aren't its survivors, so they count toward the next.
+pub fn History.record_round_end(edit self, sizes: Sizes) {
+  after_full = Sizes { ..sizes, oldest: max(sizes.oldest - @skipped, 0) }
+  self = History { after_full, checked_since_full: @skipped, skipped: @skipped }
+}
+
+pub fn History.record_missed_step(edit self) { @missed_steps += 1 }
+
+// Returns the budget for an insert's step, which makes up for some of those that were missed.
+pub fn History.take_budget(edit self) -> Int {
+  made_up = min(@missed_steps, catch_up_per_insert)
+  @missed_steps -= made_up
+  units_per_insert * (1 + made_up)
 }
 
 // Notes that a collection is starting, and whether the schedule would have made it an older one.

@@ -186,6 +186,62 @@ test "an insert leaves a group that's too large for it to a round" {
   expect not heap.has(lost)
 }
 
+// Inserts an object and releases it, and returns how many looks the insert took.
+fn looks_to_insert(edit heap: Heap<Bead>) -> Int {
+  before = Meter.looks
+  passing = heap.insert(Bead {})
+  looks = Meter.looks - before
+  heap.release(passing)
+  looks
+}
+
+test "an insert makes up for 20 steps that this round has missed, and no others" {
+  var heap = Heap<Bead>.new(0, none)
+  _ = add_ring(edit heap, 10_000)
+  _ = heap.collect_step(1)
+  _ = add_ring(edit heap, 500)
+  _ = heap.collect()
+  _ = add_ring(edit heap, 500)
+  _ = heap.collect_step(1)
+  _ = add_ring(edit heap, 45)
+  heap.schedule = Schedule { full_in_steps: true }
+  expect List.filled_by(5, _ => looks_to_insert(edit heap)) == [21 * 64, 21 * 64, 6 * 64, 64, 64]
+}
+
+test "an insert that makes up for steps has room for the largest young collection" {
+  var heap = Heap<Bead>.new(0, none)
+  _ = add_ring(edit heap, 10_000)
+  _ = heap.collect_step(1)
+  for _ in 0..22_999 { _ = lose_ring(edit heap, 1) }
+  heap.schedule = Schedule { full_in_steps: true }
+  expect looks_to_insert(edit heap) <= 100_000 and heap.size() == 10_000
+}
+
+test "a group that's too large doesn't start a round that costs much more than it does" {
+  var heap = Heap<Bead>.new(0, none)
+  _ = add_ring(edit heap, 1000)
+  _ = heap.collect()
+  for batch in 1..=5 {
+    heap.schedule = none
+    _ = lose_ring(edit heap, 100)
+    heap.schedule = Schedule { young_limit: 10, ratio: 1, full_in_steps: true }
+
+    // With the fifth, the oldest generation has grown by half.
+    expect looks_to_insert(edit heap) == if batch < 5 { 0 } else { 64 }
+  }
+}
+
+test "a large group that comes during a round gets the next at once, and then inserts rest" {
+  var heap = Heap<Bead>.new(0, none)
+  _ = add_ring(edit heap, 1000)
+  _ = heap.collect_step(1)
+  _ = lose_ring(edit heap, 500)
+  heap.schedule = Schedule { young_limit: 10, ratio: 1, full_in_steps: true }
+  for _ in 0..20 * (1000 + 1500) / 64 { _ = looks_to_insert(edit heap) }
+  expect heap.size() == 1000
+  for _ in 0..10_000 { expect looks_to_insert(edit heap) == 0 }
+}
+
 test "listing what's held takes two looks at each object" {
   var heap = Heap<Bead>.new(0, none)
   _ = add_ring(edit heap, 1000)
