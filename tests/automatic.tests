@@ -59,6 +59,25 @@ test "lost cycles don't pile up if the host asks for a partial collection in eac
   }
 }
 
+test "nor if it asks for that while the schedule is off" {
+  generation = each(Generation.young, Generation.middle)
+  schedule = Schedule { full_in_steps: each(false, true) }
+  var heap = new_heap()
+  for _ in 0..500 {
+    heap.schedule = none
+    level = add_ring(edit heap, 100)
+    _ = heap.collect(generation)
+    heap.release(level)
+    heap.schedule = schedule
+    for _ in 0..5 {
+      passing = add(edit heap)
+      heap.release(passing)
+    }
+
+    expect heap.size() <= 200 * 100
+  }
+}
+
 type Few = Int where 1 <= it <= 6
 
 // Loses a ring that has survived one collection, and then returns how many inserts it takes to free
