@@ -16,6 +16,7 @@ data Habit {
   plain: Int,       // Objects that are released at once.
   loops: Int,       // Rings of one that are released at once.
   request: Request,
+  asks_while_off: Bool,
 }
 
 type Request = nothing | young | middle | step
@@ -42,6 +43,7 @@ fn draw_habit(edit rng: random.Rng) -> Habit {
     plain: max(needed - loops, 0) + if rng.chance(0.7) { 0 } else { rng.below(100) },
     loops,
     request: if rng.chance(0.5) { :nothing } else { Request.all[rng.below(4)] },
+    asks_while_off: rng.chance(0.5),
   }
 }
 
@@ -60,8 +62,6 @@ fn Habit.take_turn(self, edit heap: Heap<Node>, edit held: Deque<Ref>) {
       while held.size > @turns_held * @rings and held.pop_front() is some(ring) {
         heap.release(ring)
       }
-
-      heap.schedule = @schedule
     }
     :cleanup_calls => {
       makers = List.filled_by(@rings, _ => heap.insert(Node { actions: [:lose_ring(@ring_size)] }))
@@ -69,6 +69,7 @@ fn Habit.take_turn(self, edit heap: Heap<Node>, edit held: Deque<Ref>) {
     }
   }
 
+  heap.schedule = if @asks_while_off { none } else { @schedule }
   match @request {
     :nothing => {}
     :young => _ = heap.collect(:young)
@@ -76,6 +77,7 @@ fn Habit.take_turn(self, edit heap: Heap<Node>, edit held: Deque<Ref>) {
     :step => _ = heap.collect_step(1)
   }
 
+  heap.schedule = @schedule
   insert_and_release(edit heap, @plain)
   for _ in 0..@loops {
     ring = add_ring(edit heap, 1)
@@ -91,12 +93,15 @@ test "the heap levels off, with up to 20 such objects for each of the host's ins
   _ = add_ring(edit heap, lasting)
 
   // Any schedule lets some garbage wait for as many young collections as come before a full one.
-  turn = habit.batch() + habit.loops
-  waiting = (habit.schedule.ratio + 1).pow(2) * habit.schedule.young_limit
+  // Those that are asked for with no schedule go by the default ratio.
+  is_unscheduled = habit.asks_while_off and habit.request is :young | :middle
+  ratio = if is_unscheduled { 10 } else { habit.schedule.ratio }
+  waiting = (ratio + 1) * (habit.schedule.ratio + 1) * habit.schedule.young_limit
+  turns = max(6, ratio + 2) * (habit.batch() + habit.loops)
   alive = lasting + habit.turns_held * habit.batch()
   for _ in 0..100 {
     habit.take_turn(edit heap, edit held)
-    expect heap.size() <= 3 * alive + 6 * turn + 3 * waiting
+    expect heap.size() <= 3 * alive + turns + 3 * waiting
   }
 }
 
