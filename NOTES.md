@@ -65,6 +65,8 @@
   is waiting to be freed. The Refs in a value that's being inserted are outside until it's stored.
 - Listing what's held is refused if any object has more links to it than references, or if a link
   leads to a vacant slot.
+- If I ask for a collection with no schedule, the default numbers say whether it has taken an older
+  one's turn. If it has, the first insert with a schedule runs an older one.
 - Only an insert starts a collection by itself, and young objects that have been freed don't count
   toward it.
 - Dropping a heap makes no cleanup calls. To have them, release your references, and collect until

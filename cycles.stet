@@ -335,7 +335,9 @@ pub fn Heap.collect(edit self, generation: Generation = :oldest) -> Report {
 
   if @is_busy { return Report {} }
   @is_busy = true
-  if @schedule is some(schedule) { @history.take_turn(schedule, generation, @sizes()) }
+
+  // Even with no schedule, this can take an older collection's turn from one that's set later.
+  @history.take_turn(@schedule else Schedule {}, generation, @sizes())
   if generation is :oldest { @ledger.abandon_round() }
 
   survivors = zone_for_survivors(generation)
