@@ -1,0 +1,55 @@
+#!/bin/sh
+# Runs README.md's own examples on large heaps, in a project of their own.
+set -eu
+
+package=$PWD
+project=$(mktemp -d)
+trap 'rm -rf "$project"' EXIT
+cd "$project"
+
+# Prints one of README.md's blocks of Stet, counting from 1, without any `main`.
+example() {
+  awk -v wanted="$1" '/^```/ { inside = /stet/ && ++seen == wanted; next } inside' "$package/README.md" |
+    sed '/^fn main/,$d'
+}
+
+stet new . tool empty
+stet add "$package" local/cycles
+rm -f src/*.tests test/*
+
+# The frame loop has to keep up with its garbage.
+{ example 1; example 3; cat <<'END'; } > src/main.stet
+fn add_ring(edit heap: Heap<Node>, size: Int) -> Ref {
+  var head = heap.insert(Node { name: "" })
+  tail = head.id
+  for _ in 1..size { head = heap.insert(Node { name: "", links: [head] }) }
+  back = heap.retain(head.id)
+  heap.get(tail).links.push(back)
+  head
+}
+
+// Beside one ring that stays, each frame makes some more, and releases those of the frame before.
+data Game { lasting: Int, rings: Int, ring_size: Int = 10, frames: Int = 6000 }
+
+fn expect_at_most(most_objects: Int, game: Game) {
+  var heap = Heap<Node>.new([], none), scene = List<Ref>(), frames = 0
+  _ = add_ring(edit heap, game.lasting)
+  run_frames(edit heap, (edit playing) => {
+    next = List.filled_by(game.rings, _ => add_ring(edit playing, game.ring_size))
+    while scene.pop() is some(ring) { playing.release(ring) }
+    scene = next
+    if playing.size() > most_objects { panic("{game} has {playing.size()} objects") }
+    playing.host.clear()
+    frames += 1
+    frames < game.frames
+  })
+}
+
+fn main() {
+  expect_at_most(2_000_000, Game { lasting: 1_000_000, rings: 100 })
+  expect_at_most(2_000_000, Game { lasting: 1_000_000, rings: 300 })
+  expect_at_most(100_000, Game { lasting: 1000, rings: 100 })
+}
+END
+stet build
+tmp/main
