@@ -49,6 +49,16 @@ fn main() {
   expect_at_most(2_000_000, Game { lasting: 1_000_000, rings: 100 })
   expect_at_most(2_000_000, Game { lasting: 1_000_000, rings: 300 })
   expect_at_most(100_000, Game { lasting: 1000, rings: 100 })
+
+  // At any rate, the heap stays within three times what's alive while a frame has both scenes.
+  for lasting in [1, 1000, 100_000] {
+    for rings in [1, 30, 1000] {
+      for ring_size in [1, 2, 20] {
+        alive = lasting + 2 * rings * ring_size
+        expect_at_most(3 * alive, Game { lasting, rings, ring_size, frames: 300 })
+      }
+    }
+  }
 }
 END
 stet build
