@@ -26,6 +26,8 @@
 12. With `full_in_steps` and the default numbers, a heap whose live objects stay bounded stays bounded.
     That includes objects made in cleanup calls or with the schedule off, up to an average of 20 for
     each insert that I make myself with it on.
+13. A frame loop keeps up with its garbage if each step has 40 units for each object that a frame
+    inserts, counting those that cleanup calls insert.
 
 ## Other rules
 - Cleanup calls come in no promised order, and can't fail. In each, the object and all that it

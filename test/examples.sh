@@ -34,7 +34,7 @@ data Game { lasting: Int, rings: Int, ring_size: Int = 10, frames: Int = 6000 }
 fn expect_at_most(most_objects: Int, game: Game) {
   var heap = Heap<Node>.new([], none), scene = List<Ref>(), frames = 0
   _ = add_ring(edit heap, game.lasting)
-  run_frames(edit heap, (edit playing) => {
+  run_frames(edit heap, game.rings * game.ring_size, (edit playing) => {
     next = List.filled_by(game.rings, _ => add_ring(edit playing, game.ring_size))
     while scene.pop() is some(ring) { playing.release(ring) }
     scene = next

@@ -118,3 +118,29 @@ test "a lost batch of any size gets its calls, even if no later object stays" (s
   insert_and_release(edit heap, 10 * heap.size())
   expect heap.size() < lasting + habit.schedule.young_limit
 }
+
+test "README.md's budget for a frame keeps up, if it counts the cleanup calls' inserts" (
+  seed: u32,
+) {
+  var rng = random.new(seed)
+  var heap = new_heap(), held = Deque<Ref>()
+  lasting = 1 + rng.below(300)
+  rings = 1 + rng.below(5)
+  ring_size = 1 + rng.below(5)
+  size_to_lose = 1 + rng.below(30)
+  frames_held = rng.below(5)
+  inserts_per_frame = rings * (ring_size + size_to_lose)
+  _ = add_ring(edit heap, lasting)
+  for _ in 0..100 {
+    for _ in 0..rings {
+      ring = add_ring(edit heap, ring_size)
+      heap.get(ring.id).actions.push(:lose_ring(size_to_lose))
+      held.push_back(ring)
+      if held.size > frames_held * rings and held.pop_front() is some(lost) { heap.release(lost) }
+    }
+
+    _ = heap.collect(:young)
+    _ = heap.collect_step(40 * inserts_per_frame)
+    expect heap.size() <= 3 * (lasting + (frames_held + 1) * inserts_per_frame)
+  }
+}
