@@ -103,3 +103,15 @@ fn main() {
 END
 stet build
 tmp/main
+
+# Finding one dropped reference among a million has to take seconds at most.
+{ example 1; example 2; cat <<'END'; } > src/main.stet
+fn main() {
+  var heap = Heap<Node>.new([])
+  held = List.filled_by(1_000_000, number => heap.insert(Node { name: "{number}" }))
+  _ = heap.retain(held[654_321].id)
+  print_dropped(edit heap, held.map(reference => reference.id))
+}
+END
+stet build
+test "$(timeout 10 tmp/main)" = "654321: 1 dropped"
