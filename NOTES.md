@@ -1,9 +1,7 @@
 # Notes
 
 ## Open questions
-- **Must I be able to list what's held when I can only read the heap?** `count` can be asked then, but
-  `list_held` needs a heap that it may edit, as a cleanup call has. To take linear time with no memory
-  of its own, it has to work in the objects' bookkeeping, which it leaves as it found it.
+None.
 
 ## Rules that must always hold
 1. An object that I hold from outside survives, along with everything it reaches. Only an object
@@ -62,7 +60,7 @@
   two other conditions. Toward those, the group counts as checked, and each insert as one more check.
 - I can list what's held at any time, even between steps or in a cleanup call. That changes nothing,
   so it frees nothing, makes no cleanup call, and is neither a collection nor a step. It allocates
-  only the list, and takes time in proportion to the objects and links.
+  only the list, and takes time in proportion to the objects and links. It needs a heap that it may edit.
 - A link from any object that hasn't been freed is inside the heap, even if that object is lost or
   is waiting to be freed. The Refs in a value that's being inserted are outside until it's stored.
 - Listing what's held is refused if any object has more links to it than references, or if a link
