@@ -71,10 +71,13 @@ fn add(edit heap: Heap<Bead>, take bead: Bead) -> Ref {
   added
 }
 
-fn add_ring(edit heap: Heap<Bead>, size: Size, ring: Int = 0) -> Ref {
-  var head = add(edit heap, Bead { ring })
+fn add_ring(edit heap: Heap<Bead>, size: Size, ring: Int = 0, size_to_lose: Size = 0) -> Ref {
+  var head = add(edit heap, Bead { ring, size_to_lose })
   tail = head.id
-  for _ in 1..size { head = add(edit heap, Bead { ring, next: head }) }
+  for _ in 1..size {
+    head = add(edit heap, Bead { ring, next: head, size_to_lose })
+  }
+
   back = heap.retain(head.id)
   heap.get(tail).next = back
   head
@@ -132,6 +135,19 @@ fn keeps_up_with_cleanup(batch: Size, size_to_lose: Size) -> Bool {
   kept_to_limits(heap, size_to_lose) and heap.host.calls_on_released == 2 and not heap.has(pair_id)
 }
 
+// The host loses old rings of 2,000, and each of their objects' cleanup calls loses a ring of 20.
+// So each round makes the garbage for the next.
+fn keeps_up_with_its_own_cleanup() -> Bool {
+  var heap = Heap<Bead>.new(Findings {}, in_steps), held = Deque<Ref>()
+  for _ in 0..1000 {
+    held.push_back(add_ring(edit heap, 2000, size_to_lose: 20))
+    if held.size > 10 and held.pop_front() is some(oldest) { heap.release(oldest) }
+  }
+
+  Console.print("{heap.host}")
+  heap.host.most_objects <= 2 * most_objects
+}
+
 fn whole_collections_leave_one_batch() -> Bool {
   var heap = Heap<Bead>.new(Findings {})
   for _ in 0..turns {
@@ -150,6 +166,7 @@ fn main() -> u8 {
       keeps_up_with_cleanup(batch: 10_000, size_to_lose: 3),
       keeps_up_with_cleanup(batch: 5000, size_to_lose: 10),
       keeps_up_with_cleanup(batch: 2500, size_to_lose: 20),
+      keeps_up_with_its_own_cleanup(),
       whole_collections_leave_one_batch(),
     ]
 
