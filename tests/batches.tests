@@ -2,7 +2,7 @@
 // These use small schedules, and test/batches.stet has the default one.
 import cycles { Heap, Ref, Schedule }
 import random
-import ./nodes { Node, add, add_ring, new_heap }
+import ./nodes { Action, Knot, Node, add, add_ring, link, new_heap }
 
 type Source = schedule_off | cleanup_calls
 
@@ -102,6 +102,41 @@ test "the heap levels off, with up to 20 such objects for each of the host's ins
   for _ in 0..100 {
     habit.take_turn(edit heap, edit held)
     expect heap.size() <= 3 * alive + turns + 3 * waiting
+  }
+}
+
+// Returns the head of a chain whose objects all have these actions. One of them closes a cycle.
+fn add_makers(edit heap: Heap<Node>, size: Int, actions: [Action], is_ring: Bool) -> Ref {
+  var head = heap.insert(Node { actions })
+  tail = head.id
+  for _ in 1..size { head = heap.insert(Node { actions, links: [head] }) }
+  link(edit heap, if is_ring { tail } else { head.id }, head.id)
+  head
+}
+
+test "it levels off too if the calls come from old garbage, so that rounds make batches" (
+  seed: u32,
+) {
+  var rng = random.new(seed)
+  schedule = Schedule { young_limit: 1 + rng.below(2), ratio: 1, full_in_steps: true }
+  var heap = new_heap(schedule), held = Deque<Ref>()
+  size = 10 + rng.below(10)
+  made = 1 + rng.below(20)
+  knot = Knot {
+    links: 1 << rng.below(6),
+    most_kept: if rng.chance(0.5) { 0 } else { rng.below(50) },
+  }
+
+  actions = List.filled(made, Action.add_knot(knot))
+  is_ring = rng.chance(0.5)
+  turns_held = 1 + rng.below(2)
+
+  // A full collection may wait for one check to every eight references.
+  makers = (turns_held + 1) * size + knot.most_kept * (knot.links + 1) / 8
+  for _ in 0..40 {
+    held.push_back(add_makers(edit heap, size, actions, is_ring))
+    if held.size > turns_held and held.pop_front() is some(lost) { heap.release(lost) }
+    expect heap.size() <= 3 * (makers * (1 + made) + knot.most_kept)
   }
 }
 

@@ -11,9 +11,13 @@ pub type Action =
   | read_links
   | adopt_new
   | lose_ring(Int)
+  | add_knot(Knot)
   | collect
   | collect_step
   | list_held
+
+// An object that links to itself. The journal keeps it until it has `most_kept` newer ones.
+pub data Knot { links: Int, most_kept: Int }
 
 pub data Node { name: Text = "", links: List<Ref> = [], actions: List<Action> = [] }
 
@@ -64,6 +68,15 @@ fn perform(edit heap: Heap<Node>, id: Id, action: Action) {
     :lose_ring(size) => {
       ring = add_ring(edit heap, size)
       heap.release(ring)
+    }
+    :add_knot(knot) => {
+      added = add(edit heap)
+      for _ in 0..knot.links { link(edit heap, added.id, added.id) }
+      heap.host.kept.push(added)
+      if heap.host.kept.size > knot.most_kept {
+        oldest = heap.host.kept.remove(0)
+        heap.release(oldest)
+      }
     }
     :collect => {
       report = heap.collect()
