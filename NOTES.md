@@ -58,6 +58,8 @@ None.
   if young garbage held the last references to many old objects.
 - The round for such a group doesn't wait for ten middle collections, but only for a full collection's
   two other conditions. Toward those, the group counts as checked, and each insert as one more check.
+- What joins unchecked during a round, or is added by cleanup calls, counts as growth toward the next
+  full collection, and makes the next round's steps larger in proportion.
 - I can list what's held at any time, even between steps or in a cleanup call. That changes nothing,
   so it frees nothing, makes no cleanup call, and is neither a collection nor a step. It allocates
   only the list, and takes time in proportion to the objects and links. It needs a heap that it may edit.

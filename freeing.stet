@@ -200,9 +200,14 @@ fn Heap.clean_up_once(edit self, slot: Slot) {
   if not @ledger.mark_cleaned(slot) { return }
   id = Id { slot, version: @cells[slot].version }
   @called = proof_only(@called + [id])
+  size = @ledger.size()
+  references = @ledger.references
   spec before = self
   T.clean_up(edit self, id)
   @effects = proof_only(@effects + @effect_since(before))
+  if @ledger.size() > size {
+    @history.record_cleanup(@ledger.size() - size, @ledger.references - references)
+  }
 }
 
 fn Cell.each_target(self, visit: fn(Slot)) {

@@ -54,6 +54,12 @@ pub type History {
 
   // The inserts during this round whose steps are still to be made up for.
   missed_steps: Size = 0,
+
+  // What cleanup calls have added since this round began.
+  added_by_cleanup: Sizes = Sizes {},
+
+  // The budget of an insert's step, if it has none to make up for.
+  pace: Int = units_per_insert,
 }
 
 pub fn History.new() -> History { History {} }
@@ -107,12 +113,34 @@ pub fn History.has_skipped(self) -> Bool { @skipped > 0 }
 // for good, if all the later objects were freed young.
 pub fn History.record_wait(edit self) { @checked_since_full += 1 }
 
-pub fn History.record_round_start(edit self) { @skipped = 0 }
+pub fn History.record_round_start(edit self) {
+  @skipped = 0
+  @added_by_cleanup = Sizes {}
+}
 
-// Objects that were skipped during a round aren't its survivors, so they count toward the next.
+// Notes a cleanup call that inserted. An object that it released again has left no reference.
+pub fn History.record_cleanup(edit self, inserts: Size, references_gained: Int) {
+  if references_gained <= 0 { return }
+  @added_by_cleanup.oldest += min(inserts, references_gained)
+  @added_by_cleanup.references += references_gained
+}
+
+// What was skipped during a round, or added by cleanup calls, isn't among its survivors. So it
+// counts as growth toward the next, and speeds that one up in proportion. Otherwise a longer round
+// could free more objects whose calls insert, and those would make the next one longer still.
 pub fn History.record_round_end(edit self, sizes: Sizes) {
-  after_full = Sizes { ..sizes, oldest: max(sizes.oldest - @skipped, 0) }
-  self = History { after_full, checked_since_full: @skipped, skipped: @skipped }
+  after_full = Sizes {
+    oldest: max(sizes.oldest - max(@skipped, @added_by_cleanup.oldest), 0),
+    references: max(sizes.references - @added_by_cleanup.references, 0),
+  }
+
+  pace = units_per_insert * (sizes.oldest + 1) / (after_full.oldest + 1)
+  self = History {
+    after_full,
+    checked_since_full: @skipped,
+    skipped: @skipped,
+    pace: min(pace, units_per_insert * (1 + catch_up_per_insert)),
+  }
 }
 
 pub fn History.record_missed_step(edit self) { @missed_steps += 1 }
@@ -121,7 +149,7 @@ pub fn History.record_missed_step(edit self) { @missed_steps += 1 }
 pub fn History.take_budget(edit self) -> Int {
   made_up = min(@missed_steps, catch_up_per_insert)
   @missed_steps -= made_up
-  units_per_insert * (1 + made_up)
+  max(@pace, units_per_insert * (1 + made_up))
 }
 
 // Notes that a collection is starting, and whether the schedule would have made it an older one.

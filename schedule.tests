@@ -41,3 +41,15 @@ test "a group is too large for an insert at 23,000 objects, and only with full_i
   expect not is_too_large(in_steps, 22_999) and is_too_large(in_steps, 23_000)
   expect not is_too_large(Schedule {}, 1_000_000)
 }
+
+test "the next round is faster by the share of the heap that cleanup calls added, up to 21 times" {
+  (inserts, references_gained, budget) = each((500, 0, 64), (500, 600, 128), (5000, 6000, 21 * 64))
+  var history = History.new()
+  history.record_cleanup(inserts, references_gained)
+  history.record_round_end(Sizes { oldest: 999, references: 999 })
+  history.record_round_start()
+  expect history.take_budget() == budget
+
+  history.record_round_end(Sizes { oldest: 999, references: 999 })
+  expect history.take_budget() == 64
+}
