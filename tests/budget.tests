@@ -1,65 +1,20 @@
 // Counts how often the heap asks for an object's links, which stands in for a step's time.
-import cycles { Heap, Id, Object, Ref, Schedule, StepReport }
-
-port Meter {
-  count_look()
-}
-
-type Tally { looks: Int = 0 }
-
-Tally is Meter {
-  fn count_look(edit self) { @looks += 1 }
-}
-
-with Meter = Tally {}
-
-data Bead { links: List<Ref> = [] }
-
-Bead is Object {
-  Host = Int  // The number of cleanup calls so far.
-
-  fn each_link(self, visit: fn(Ref)) {
-    Meter.count_look()
-    for link in @links { visit(link) }
-  }
-
-  fn clean_up(edit heap: Heap<Bead>, _id: Id) { heap.host += 1 }
-}
-
-fn add_chain(edit heap: Heap<Bead>, size: Int, take end: Ref) -> Ref {
-  var head = end
-  for _ in 0..size { head = heap.insert(Bead { links: [head] }) }
-  head
-}
-
-fn add_ring(edit heap: Heap<Bead>, size: Int) -> Ref {
-  first = heap.insert(Bead {})
-  id = first.id
-  head = add_chain(edit heap, size - 1, first)
-  back = heap.retain(head.id)
-  heap.get(id).links.push(back)
-  head
-}
-
-fn lose_ring(edit heap: Heap<Bead>, size: Int) -> Id {
-  ring = add_ring(edit heap, size)
-  id = ring.id
-  heap.release(ring)
-  id
-}
+import cycles { Heap, Ref, Schedule, StepReport }
+import ../test/support/meter { Meter }
+import ./nodes { Node, add, add_chain, add_ring, link, lose_ring, new_heap }
 
 // Takes one round, and expects it to keep to all its limits. Returns the number of unreachable.
 fn take_round(
-  edit heap: Heap<Bead>,
+  edit heap: Heap<Node>,
   budget: Int,
   largest_structure: Int,
-  between_steps: fn(edit Heap<Bead>),
+  between_steps: fn(edit Heap<Node>),
 ) -> Int {
   var unreachable = 0, is_finished = false
   for _ in 0..1 + 20 * heap.size() / budget {
-    before = Meter.looks
+    before = Meter.looks()
     step = heap.collect_step(budget)
-    expect Meter.looks - before <= step.work <= budget + 20 * largest_structure
+    expect Meter.looks() - before <= step.work <= budget + 20 * largest_structure
     unreachable += step.unreachable
     is_finished = step.is_finished
     if is_finished { break }
@@ -70,55 +25,54 @@ fn take_round(
   unreachable
 }
 
-fn do_nothing(edit _heap: Heap<Bead>) {}
+fn do_nothing(edit _heap: Heap<Node>) {}
 
 test "many lost rings beside a large held one are spread over many steps" {
-  var heap = Heap<Bead>.new(0, none)
+  var heap = new_heap()
   _ = add_ring(edit heap, 100_000)
   lost = List.filled_by(1000, _ => lose_ring(edit heap, 10))
   expect take_round(edit heap, 1000, 10, do_nothing) == 10_000
-  expect heap.host == 10_000 and heap.size() == 100_000 and not lost.any(id => heap.has(id))
+  expect heap.host.cleaned.size == 10_000
+    and heap.size() == 100_000
+    and not lost.any(id => heap.has(id))
 }
 
 test "lost rings are separate even if they all link to one held object" {
-  var heap = Heap<Bead>.new(0, none)
+  var heap = new_heap()
   held = add_ring(edit heap, 1000)
   for _ in 0..500 {
     ring = lose_ring(edit heap, 3)
-    link = heap.retain(held.id)
-    heap.get(ring).links.push(link)
+    link(edit heap, ring, held.id)
   }
 
   expect take_round(edit heap, each(1, 7, 100), 3, do_nothing) == 1500
 }
 
 test "freeing the chains that hang from lost rings counts as work" {
-  var heap = Heap<Bead>.new(0, none)
+  var heap = new_heap()
   for _ in 0..100 {
-    end = heap.insert(Bead {})
-    chain = add_chain(edit heap, 99, end)
+    (chain, _) = add_chain(edit heap, 100)
     ring = lose_ring(edit heap, 2)
     heap.get(ring).links.push(chain)
   }
 
   _ = take_round(edit heap, each(1, 500), 102, do_nothing)
-  expect heap.size() == 0 and heap.host == 100 * 102
+  expect heap.size() == 0 and heap.host.cleaned.size == 100 * 102
 }
 
 test "many lost rings that share a large one don't each pay for it" {
-  var heap = Heap<Bead>.new(0, none)
+  var heap = new_heap()
   common = lose_ring(edit heap, 1000)
   for _ in 0..1000 {
     ring = lose_ring(edit heap, 1)
-    link = heap.retain(common)
-    heap.get(ring).links.push(link)
+    link(edit heap, ring, common)
   }
 
   expect take_round(edit heap, 10, 2000, do_nothing) == 2000
 }
 
 test "a round ends in time however fast the host inserts" {
-  var heap = Heap<Bead>.new(0, none)
+  var heap = new_heap()
   held = add_ring(edit heap, 500)
   for _ in 0..50 { _ = lose_ring(edit heap, 10) }
   unreachable = take_round(edit heap, 100, 10, (edit busy) => {
@@ -127,13 +81,12 @@ test "a round ends in time however fast the host inserts" {
     _ = busy.collect(:middle)
   })
 
-  expect unreachable == 500 and heap.host == 500
+  expect unreachable == 500 and heap.host.cleaned.size == 500
 }
 
 test "the slots of objects that are freed during a round are given back a few at a time" {
-  var heap = Heap<Bead>.new(0, none)
-  end = heap.insert(Bead {})
-  chain = add_chain(edit heap, 999, end)
+  var heap = new_heap()
+  (chain, _) = add_chain(edit heap, 1000)
   _ = heap.collect_step(each(1, 1500, 2500))
   heap.release(chain)
   var step = StepReport {}
@@ -144,8 +97,8 @@ test "the slots of objects that are freed during a round are given back a few at
 }
 
 test "one moved reference doesn't make a step judge a held ring" {
-  var heap = Heap<Bead>.new(0, none)
-  owner = heap.insert(Bead {})
+  var heap = new_heap()
+  owner = add(edit heap)
   ring = add_ring(edit heap, 100)
   heap.get(owner.id).links.push(ring)
   move_after = each(1..=60)
@@ -155,15 +108,15 @@ test "one moved reference doesn't make a step judge a held ring" {
     if steps == move_after { variable = busy.get(owner.id).links.pop() }
   })
 
-  expect heap.host == 0
+  expect heap.host.cleaned.size == 0
 }
 
 test "nor does freeing objects that link to the root, in every frame" {
-  var heap = Heap<Bead>.new(0, none)
-  world = heap.insert(Bead {})
+  var heap = new_heap()
+  world = add(edit heap)
   for _ in 0..1000 {
     back = heap.retain(world.id)
-    entity = heap.insert(Bead { links: [back] })
+    entity = heap.insert(Node { links: [back] })
     heap.get(world.id).links.push(entity)
   }
 
@@ -174,29 +127,29 @@ test "nor does freeing objects that link to the root, in every frame" {
 }
 
 test "an insert leaves a group that's too large for it to a round" {
-  var heap = Heap<Bead>.new(0, none)
+  var heap = new_heap()
   lost = lose_ring(edit heap, 60_000)
   _ = add_ring(edit heap, 60_000)
   heap.schedule = Schedule { full_in_steps: true }
-  before = Meter.looks
-  _ = heap.insert(Bead {})
-  expect Meter.looks - before <= 100_000
+  before = Meter.looks()
+  _ = add(edit heap)
+  expect Meter.looks() - before <= 100_000
 
   for _ in 0..200 { _ = add_ring(edit heap, 1000) }
   expect not heap.has(lost)
 }
 
 // Inserts an object and releases it, and returns how many looks the insert took.
-fn looks_to_insert(edit heap: Heap<Bead>) -> Int {
-  before = Meter.looks
-  passing = heap.insert(Bead {})
-  looks = Meter.looks - before
+fn looks_to_insert(edit heap: Heap<Node>) -> Int {
+  before = Meter.looks()
+  passing = add(edit heap)
+  looks = Meter.looks() - before
   heap.release(passing)
   looks
 }
 
 test "an insert makes up for 20 steps that this round has missed, and no others" {
-  var heap = Heap<Bead>.new(0, none)
+  var heap = new_heap()
   _ = add_ring(edit heap, 10_000)
   _ = heap.collect_step(1)
   _ = add_ring(edit heap, 500)
@@ -209,7 +162,7 @@ test "an insert makes up for 20 steps that this round has missed, and no others"
 }
 
 test "an insert that makes up for steps has room for the largest young collection" {
-  var heap = Heap<Bead>.new(0, none)
+  var heap = new_heap()
   _ = add_ring(edit heap, 10_000)
   _ = heap.collect_step(1)
   for _ in 0..22_999 { _ = lose_ring(edit heap, 1) }
@@ -218,7 +171,7 @@ test "an insert that makes up for steps has room for the largest young collectio
 }
 
 test "a group that's too large doesn't start a round that costs much more than it does" {
-  var heap = Heap<Bead>.new(0, none)
+  var heap = new_heap()
   _ = add_ring(edit heap, 1000)
   _ = heap.collect()
   for batch in 1..=5 {
@@ -232,7 +185,7 @@ test "a group that's too large doesn't start a round that costs much more than i
 }
 
 test "a large group that comes during a round gets the next at once, and then inserts rest" {
-  var heap = Heap<Bead>.new(0, none)
+  var heap = new_heap()
   _ = add_ring(edit heap, 1000)
   _ = heap.collect_step(1)
   _ = lose_ring(edit heap, 500)
@@ -243,9 +196,9 @@ test "a large group that comes during a round gets the next at once, and then in
 }
 
 test "listing what's held takes two looks at each object" {
-  var heap = Heap<Bead>.new(0, none)
+  var heap = new_heap()
   _ = add_ring(edit heap, 1000)
   _ = lose_ring(edit heap, 500)
   _ = heap.list_held()
-  expect Meter.looks == 2 * 1500
+  expect Meter.looks() == 2 * 1500
 }

@@ -1,5 +1,6 @@
 // The objects that the tests use.
 import cycles { Heap, Held, Id, Object, Ref, Report, Schedule, StepReport }
+import ../test/support/meter { Meter }
 
 // What a node's cleanup call does.
 pub type Action =
@@ -34,6 +35,7 @@ pub Node is Object {
   Host = Journal
 
   fn each_link(self, visit: fn(Ref)) {
+    Meter.count_look(@links.size)
     for link in @links { visit(link) }
   }
 
@@ -118,6 +120,14 @@ pub fn add_ring(edit heap: Heap<Node>, size: Int) -> Ref {
   (head, tail) = add_chain(edit heap, size)
   link(edit heap, tail, head.id)
   head
+}
+
+// Makes a ring with no outside holder, and returns the id of its head.
+pub fn lose_ring(edit heap: Heap<Node>, size: Int) -> Id {
+  ring = add_ring(edit heap, size)
+  id = ring.id
+  heap.release(ring)
+  id
 }
 
 // Expects the list of what's held to match the host's references, given as one id for each.

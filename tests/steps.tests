@@ -1,6 +1,6 @@
 // What a round of steps frees and spares, whatever the host does between them.
 import cycles { Heap, Id, Ref, Report, StepReport }
-import ./nodes { Node, add, add_chain, add_ring, link, new_heap, release_kept }
+import ./nodes { Node, add, add_chain, add_ring, link, lose_ring, new_heap, release_kept }
 
 // Takes steps until one finishes a round, and adds up their reports.
 fn finish_round(edit heap: Heap<Node>, budget: Int) -> StepReport {
@@ -14,13 +14,6 @@ fn finish_round(edit heap: Heap<Node>, budget: Int) -> StepReport {
   }
 
   total
-}
-
-fn lose_ring(edit heap: Heap<Node>, size: Int) -> Id {
-  ring = add_ring(edit heap, size)
-  id = ring.id
-  heap.release(ring)
-  id
 }
 
 test "one step finishes a round of an empty heap" {

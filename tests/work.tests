@@ -1,58 +1,25 @@
 // Counts the links that automatic collections visit, which stands in for their time.
-import cycles { Heap, Id, Object, Ref, Schedule }
+import cycles { Heap, Id, Ref, Schedule }
 import random
+import ../test/support/meter { Meter }
+import ./nodes { Node, add, add_ring, link, lose_ring, new_heap }
 
-port Meter {
-  add(links: Size)
-}
-
-type Tally { visits: Int = 0 }
-
-Tally is Meter {
-  fn add(edit self, links: Size) { @visits += links }
-}
-
-with Meter = Tally {}
-
-data Array { links: List<Ref> = [] }
-
-Array is Object {
-  Host = Int
-
-  fn each_link(self, visit: fn(Ref)) {
-    Meter.add(@links.size)
-    for link in @links { visit(link) }
-  }
-
-  fn clean_up(edit _heap: Heap<Array>, _id: Id) {}
-}
-
-fn fill(edit heap: Heap<Array>, array: Id, item: Id, times: Int) {
-  for _ in 0..times {
-    link = heap.retain(item)
-    heap.get(array).links.push(link)
-  }
-}
-
-fn add_loop(edit heap: Heap<Array>) -> Ref {
-  array = heap.insert(Array {})
-  fill(edit heap, array.id, array.id, 1)
-  array
+fn fill(edit heap: Heap<Node>, array: Id, item: Id, times: Int) {
+  for _ in 0..times { link(edit heap, array, item) }
 }
 
 // Fills an array with one shared item, and loses a cycle at each step.
 fn visits_to_fill(size: Int) -> Int {
-  before = Meter.visits
-  var heap = Heap<Array>.new(0, Schedule { young_limit: 10, ratio: 2 })
-  item = heap.insert(Array {})
-  array = heap.insert(Array {})
+  before = Meter.links()
+  var heap = new_heap(Schedule { young_limit: 10, ratio: 2 })
+  item = add(edit heap)
+  array = add(edit heap)
   for _ in 0..size {
     fill(edit heap, array.id, item.id, 1)
-    lost = add_loop(edit heap)
-    heap.release(lost)
+    _ = lose_ring(edit heap, 1)
   }
 
-  Meter.visits - before
+  Meter.links() - before
 }
 
 test "filling an array that's ten times as long takes about ten times the work" {
@@ -63,8 +30,8 @@ test "filling an array that's ten times as long takes about ten times the work" 
 test "collections do a fixed amount of work for each insert and retain" (seed: u32) {
   var rng = random.new(seed)
   schedule = Schedule { young_limit: 1 + rng.below(4), ratio: 1 + rng.below(3) }
-  var heap = Heap<Array>.new(0, schedule)
-  first = add_loop(edit heap)
+  var heap = new_heap(schedule)
+  first = add_ring(edit heap, 1)
   var held: List<Id> = [first.id]
   var passing = Deque<Ref>()
   lifetime = rng.below(30)
@@ -73,7 +40,7 @@ test "collections do a fixed amount of work for each insert and retain" (seed: u
 
   var inserts = 1, retains = 1
   for _ in 0..1000 {
-    array = add_loop(edit heap)
+    array = add_ring(edit heap, 1)
     owner = if rng.chance(0.5) { array.id } else { held[rng.below(held.size)] }
     times = rng.below(width + 1)
     fill(edit heap, owner, held[rng.below(held.size)], times)
@@ -84,5 +51,5 @@ test "collections do a fixed amount of work for each insert and retain" (seed: u
     if passing.size > lifetime and passing.pop_front() is some(lost) { heap.release(lost) }
   }
 
-  expect Meter.visits <= 64 * inserts + 16 * retains
+  expect Meter.links() <= 64 * inserts + 16 * retains
 }
