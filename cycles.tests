@@ -1,5 +1,5 @@
 // These tests look inside the heap. Those in tests/ see only what a user does.
-import ./tests/nodes { add, add_ring, link, new_heap }
+import ./tests/nodes { add, add_ring, insert_and_release, link, lose_ring, new_heap }
 
 test "a freed object isn't mistaken for the one that takes its slot" {
   var heap = new_heap()
@@ -13,8 +13,7 @@ test "a freed object isn't mistaken for the one that takes its slot" {
 
 test "a slot is retired before its version can wrap around" {
   var heap = new_heap()
-  first = add(edit heap)
-  heap.release(first)
+  insert_and_release(edit heap)
   heap.cells[0].version = last_version - 1
 
   last = add(edit heap)
@@ -28,8 +27,7 @@ test "a slot is retired before its version can wrap around" {
 
 test "a collection drops the values that it frees" {
   var heap = new_heap()
-  ring = add_ring(edit heap, 3)
-  heap.release(ring)
+  _ = lose_ring(edit heap, 3)
   _ = heap.collect()
   expect heap.cells.size == 3 and heap.cells.all(cell => cell.value is none)
 }

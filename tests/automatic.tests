@@ -1,12 +1,11 @@
 import cycles { Generation, Heap, Id, Ref, Schedule }
-import ./nodes { Journal, Node, add, add_chain, add_ring, new_heap }
+import ./nodes { Journal, Node, add, add_chain, add_ring, insert_and_release, lose_ring, new_heap }
 
 // Loses one-object rings until the object is freed, and returns how many were inserted.
 fn inserts_until_freed(edit heap: Heap<Node>, id: Id) -> Int {
   var inserts = 0
   while heap.has(id) {
-    ring = add_ring(edit heap, 1)
-    heap.release(ring)
+    _ = lose_ring(edit heap, 1)
     inserts += 1
   }
 
@@ -40,8 +39,7 @@ test "young objects don't count as growth of the oldest generation" {
 test "lost cycles don't pile up" {
   var heap = new_heap(Schedule { young_limit: 10 })
   for _ in 0..1000 {
-    ring = add_ring(edit heap, 1)
-    heap.release(ring)
+    _ = lose_ring(edit heap, 1)
     expect heap.size() <= 10
   }
 }
@@ -69,11 +67,7 @@ test "nor if it asks for that while the schedule is off" {
     _ = heap.collect(generation)
     heap.release(level)
     heap.schedule = schedule
-    for _ in 0..5 {
-      passing = add(edit heap)
-      heap.release(passing)
-    }
-
+    insert_and_release(edit heap, 5)
     expect heap.size() <= 200 * 100
   }
 }
@@ -89,8 +83,7 @@ fn inserts_to_free(schedule: Schedule, survived: Generation, turns: [List<Genera
   _ = heap.collect(survived)
   heap.release(first)
   while heap.has(id) and inserts < 1000 {
-    ring = add_ring(edit heap, 1)
-    heap.release(ring)
+    _ = lose_ring(edit heap, 1)
     for generation in turns[inserts % turns.size] { _ = heap.collect(generation) }
     inserts += 1
   }
@@ -121,8 +114,7 @@ test "old garbage is found in the end, even if nothing else grows old" {
   heap.release(old_ring)
   for made in 0..2000 {
     if made < 1600 { expect heap.has(id) }
-    ring = add_ring(edit heap, 1)
-    heap.release(ring)
+    _ = lose_ring(edit heap, 1)
   }
 
   expect not heap.has(id)
@@ -136,8 +128,7 @@ test "the links of a value that's being inserted are outside holders" {
 
 test "an insert inside a cleanup call doesn't start a collection" {
   var heap = new_heap()
-  ring = add_ring(edit heap, 2)
-  heap.release(ring)
+  _ = lose_ring(edit heap, 2)
   parent = heap.insert(Node { name: "parent", actions: [:adopt_new] })
   heap.schedule = Schedule { young_limit: 1 }
   heap.release(parent)
@@ -172,14 +163,9 @@ test "inserts carry on the host's round only with full_in_steps, even if none of
   full_in_steps = each(false, true)
   var heap = new_heap(Schedule { full_in_steps })
   _ = add_ring(edit heap, 300)
-  lost = add_ring(edit heap, 2)
-  heap.release(lost)
+  _ = lose_ring(edit heap, 2)
   _ = heap.collect_step(1)
-  for _ in 0..100 {
-    passing = add(edit heap)
-    heap.release(passing)
-  }
-
+  insert_and_release(edit heap, 100)
   expect heap.size() == if full_in_steps { 300 } else { 302 }
 }
 
@@ -201,8 +187,7 @@ test "young collections go on during a round that the schedule started" {
   _ = heap.collect(:middle)
   heap.schedule = Schedule { young_limit: 5, ratio: 1, full_in_steps: true }
   for _ in 0..400 {
-    ring = add_ring(edit heap, 1)
-    heap.release(ring)
+    _ = lose_ring(edit heap, 1)
 
     // The round's start takes in one young generation, which has to wait for its end.
     expect heap.size() <= 10_000 + 2 * 5

@@ -2,7 +2,7 @@
 // These use small schedules, and test/batches.stet has the default one.
 import cycles { Heap, Ref, Schedule }
 import random
-import ./nodes { Action, Knot, Node, add, add_ring, link, new_heap }
+import ./nodes { Action, Knot, Node, add_ring, insert_and_release, link, lose_ring, new_heap }
 
 type Source = schedule_off | cleanup_calls
 
@@ -47,13 +47,6 @@ fn draw_habit(edit rng: random.Rng) -> Habit {
   }
 }
 
-fn insert_and_release(edit heap: Heap<Node>, times: Int) {
-  for _ in 0..times {
-    passing = add(edit heap)
-    heap.release(passing)
-  }
-}
-
 fn Habit.take_turn(self, edit heap: Heap<Node>, edit held: Deque<Ref>) {
   match @source {
     :schedule_off => {
@@ -79,10 +72,7 @@ fn Habit.take_turn(self, edit heap: Heap<Node>, edit held: Deque<Ref>) {
 
   heap.schedule = @schedule
   insert_and_release(edit heap, @plain)
-  for _ in 0..@loops {
-    ring = add_ring(edit heap, 1)
-    heap.release(ring)
-  }
+  for _ in 0..@loops { _ = lose_ring(edit heap, 1) }
 }
 
 test "the heap levels off, with up to 20 such objects for each of the host's inserts" (seed: u32) {

@@ -1,5 +1,5 @@
 import cycles { Ref, Report }
-import ./nodes { add, add_ring, link, new_heap }
+import ./nodes { add, add_ring, link, lose_ring, new_heap }
 
 test "an empty heap has nothing to collect" {
   var heap = new_heap()
@@ -21,12 +21,11 @@ test "a ring survives while it's held, and is freed once it isn't" {
 
 test "a survivor loses just the counts that the garbage held" {
   var heap = new_heap()
-  ring = add_ring(edit heap, 2)
+  ring = lose_ring(edit heap, 2)
   survivor = add(edit heap)
-  link(edit heap, ring.id, survivor.id)
-  link(edit heap, ring.id, survivor.id)
+  link(edit heap, ring, survivor.id)
+  link(edit heap, ring, survivor.id)
   link(edit heap, survivor.id, survivor.id)
-  heap.release(ring)
   expect heap.collect() == Report { checked: 3, unreachable: 2 }
   expect heap.count(survivor.id) == 2
 }

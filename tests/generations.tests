@@ -1,5 +1,5 @@
 import cycles { Generation, Report }
-import ./nodes { add, add_chain, add_ring, link, new_heap }
+import ./nodes { add, add_chain, add_ring, link, lose_ring, new_heap }
 
 test "a survivor is left out of younger collections from then on" {
   var heap = new_heap()
@@ -41,9 +41,8 @@ test "older objects that only young garbage holds are freed with it" {
   var heap = new_heap()
   (chain, _) = add_chain(edit heap, 3)
   _ = heap.collect()
-  ring = add_ring(edit heap, 2)
-  heap.get(ring.id).links.push(chain)
-  heap.release(ring)
+  ring = lose_ring(edit heap, 2)
+  heap.get(ring).links.push(chain)
   expect heap.collect(:young) == Report { checked: 2, unreachable: 2 }
   expect heap.size() == 0
 }

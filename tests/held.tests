@@ -1,6 +1,6 @@
 // The list of the objects that are held from outside.
 import cycles { Held, Id, Ref, Report, Schedule }
-import ./nodes { Node, add, add_ring, expect_held, link, new_heap }
+import ./nodes { Node, add, add_ring, expect_held, link, lose_ring, new_heap }
 
 test "the list follows an object's retains and releases" {
   var heap = new_heap()
@@ -73,10 +73,8 @@ test "a cleanup call can ask while other objects are waiting to be freed" {
 
 test "a cleanup call sees the reference by which it revives its ring" {
   var heap = new_heap()
-  ring = add_ring(edit heap, 3)
-  id = ring.id
+  id = lose_ring(edit heap, 3)
   heap.get(id).actions = [:list_held, :keep(id), :list_held]
-  heap.release(ring)
   expect heap.collect() == Report { checked: 3, unreachable: 3, revived: 3 }
   expect heap.host.held_lists == [[], [Held { id, holders: 1 }]]
 }
@@ -85,9 +83,8 @@ test "the references in a value are outside until its insert has stored it" {
   var heap = new_heap(Schedule { young_limit: 2 })
   child = add(edit heap)
   id = child.id
-  lost = add_ring(edit heap, 1)
-  heap.get(lost.id).actions = [:list_held]
-  heap.release(lost)
+  lost = lose_ring(edit heap, 1)
+  heap.get(lost).actions = [:list_held]
   parent = heap.insert(Node { links: [child] })
   expect heap.host.held_lists == [[Held { id, holders: 1 }]]
   expect_held(edit heap, [parent.id])
@@ -100,8 +97,7 @@ test "asking between steps makes no difference to the round" {
   for edit heap in heaps {
     ids.push(add_ring(edit heap, 3).id)
     passing.push(add(edit heap))
-    lost = add_ring(edit heap, 4)
-    heap.release(lost)
+    _ = lose_ring(edit heap, 4)
   }
 
   var steps = 0, is_finished = false

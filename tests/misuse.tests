@@ -1,7 +1,7 @@
 import cycles { Heap, Id, Object, Ref }
 import sim
 import tasks
-import ./nodes { Node, add, add_ring, link, new_heap }
+import ./nodes { Node, add, insert_and_release, link, lose_ring, new_heap }
 
 type Use = get | count | retain
 
@@ -26,8 +26,7 @@ test "releasing another heap's Ref panics, if its id names nothing here" {
   sim.allow_panics(1)
   expect tasks.isolated(() => {
     var heap = new_heap(), other = new_heap()
-    first = add(edit heap)
-    heap.release(first)
+    insert_and_release(edit heap)
     _ = add(edit heap)  // This has the same slot as the stranger, at a later version.
     stranger = add(edit other)
     heap.release(stranger)
@@ -36,10 +35,8 @@ test "releasing another heap's Ref panics, if its id names nothing here" {
 
 test "another heap's id doesn't find a vacant slot" {
   var heap = new_heap(), other = new_heap()
-  first = add(edit heap)
-  heap.release(first)
-  second = add(edit other)
-  other.release(second)
+  insert_and_release(edit heap)
+  insert_and_release(edit other)
   stranger = add(edit other)
   expect not heap.has(stranger.id)
 }
@@ -48,9 +45,8 @@ test "freeing an object panics if one of its links leads to a vacant slot" {
   sim.allow_panics(1)
   expect tasks.isolated(() => {
     var heap = new_heap(), other = new_heap()
-    ring = add_ring(edit heap, 2)
-    link(edit heap, ring.id, ring.id)  // What's left of this count is enough to be lowered.
-    heap.release(ring)
+    ring = lose_ring(edit heap, 2)
+    link(edit heap, ring, ring)  // What's left of this count is enough to be lowered.
     _ = heap.collect()
 
     _ = add(edit other)
@@ -120,8 +116,7 @@ test "listing what's held panics if a link leads to a vacant slot" {
   expect tasks.isolated(() => {
     var heap = new_heap(), other = new_heap()
     parent = add(edit heap)
-    ring = add_ring(edit heap, 1)  // Its slot is left with a count that's enough to be lowered.
-    heap.release(ring)
+    _ = lose_ring(edit heap, 1)  // Its slot is left with a count that's enough to be lowered.
     _ = heap.collect()
 
     _ = add(edit other)

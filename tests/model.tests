@@ -2,7 +2,7 @@
 // stores no counts, and shares no code with the package.
 import cycles { Generation, Heap, Id, Ref, Report, Schedule }
 import random
-import ./nodes { Node, add, expect_held, link, new_heap, release_kept }
+import ./nodes { Node, add, expect_held, link, new_heap }
 
 data ModelObject {
   revives_itself: Bool,

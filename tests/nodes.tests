@@ -67,10 +67,7 @@ fn perform(edit heap: Heap<Node>, id: Id, action: Action) {
       child = add(edit heap, "new")
       heap.get(id).links.push(child)
     }
-    :lose_ring(size) => {
-      ring = add_ring(edit heap, size)
-      heap.release(ring)
-    }
+    :lose_ring(size) => _ = lose_ring(edit heap, size)
     :add_knot(knot) => {
       added = add(edit heap)
       for _ in 0..knot.links { link(edit heap, added.id, added.id) }
@@ -128,6 +125,13 @@ pub fn lose_ring(edit heap: Heap<Node>, size: Int) -> Id {
   id = ring.id
   heap.release(ring)
   id
+}
+
+pub fn insert_and_release(edit heap: Heap<Node>, times: Int = 1) {
+  for _ in 0..times {
+    passing = add(edit heap)
+    heap.release(passing)
+  }
 }
 
 // Expects the list of what's held to match the host's references, given as one id for each.

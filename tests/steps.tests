@@ -1,5 +1,5 @@
 // What a round of steps frees and spares, whatever the host does between them.
-import cycles { Heap, Id, Ref, Report, StepReport }
+import cycles { Heap, Ref, Report, StepReport }
 import ./nodes { Node, add, add_chain, add_ring, link, lose_ring, new_heap, release_kept }
 
 // Takes steps until one finishes a round, and adds up their reports.
