@@ -19,7 +19,7 @@ test "a full collection waits for growth, or for enough work by the others" {
   expect history.next(Schedule {}, Sizes { oldest: 1000 }) == :oldest
 }
 
-test "it also waits for the references to grow, or for one check to every eight of them" {
+test "a full collection waits for the references to grow, or for one check to every eight of them" {
   var history = History { young_runs: 10, middle_runs: 10, after_full: Sizes { references: 8000 } }
   history.checked_since_full = 999
   expect history.next(Schedule {}, Sizes { references: 7992 }) == :oldest

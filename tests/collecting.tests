@@ -44,7 +44,7 @@ test "the host can move a reference in and out of an object without telling the 
 
 fn has_bit(bits: Int, index: Int) -> Bool { ((bits >> index) & 1) == 1 }
 
-test "every graph of three objects, with every choice of holders" {
+test "a collection is exact for every graph of three objects, with every choice of holders" {
   for links in 0..512 {
     for holders in 0..8 {
       var heap = new_heap()

@@ -1,8 +1,9 @@
 // The list of the objects that are held from outside.
 import cycles { Held, Id, Ref, Report, Schedule }
+import ../test/support/meter { Meter }
 import ./nodes { Node, add, add_ring, expect_held, link, lose_ring, new_heap }
 
-test "the list follows an object's retains and releases" {
+test "the list of what's held follows an object's retains and releases" {
   var heap = new_heap()
   expect_held(edit heap, [])
   first = add(edit heap)
@@ -17,7 +18,7 @@ test "the list follows an object's retains and releases" {
   expect_held(edit heap, [])
 }
 
-test "a lost ring isn't listed, and asking doesn't free it" {
+test "listing what's held leaves out a lost ring, and doesn't free it" {
   var heap = new_heap()
   ring = add_ring(edit heap, 2)
   expect_held(edit heap, [ring.id])
@@ -27,7 +28,7 @@ test "a lost ring isn't listed, and asking doesn't free it" {
   expect heap.collect().unreachable == 2
 }
 
-test "each link is subtracted, until it's moved into a variable" {
+test "a link counts as a holder only once it's moved into a variable" {
   var heap = new_heap()
   a = add(edit heap)
   b = add(edit heap)
@@ -39,7 +40,7 @@ test "each link is subtracted, until it's moved into a variable" {
   expect heap.count(b.id) == 4
 }
 
-test "an overwritten reference is listed, and what it reaches isn't" {
+test "an overwritten reference is listed as held, and what it reaches isn't" {
   var heap = new_heap()
   ring = add_ring(edit heap, 1000)
   leaked = ring.id
@@ -49,7 +50,7 @@ test "an overwritten reference is listed, and what it reaches isn't" {
   expect_held(edit heap, [a.id, leaked])
 }
 
-test "a link from an older object isn't a holder, and asking promotes nothing" {
+test "listing what's held leaves out a link from an older object, and promotes nothing" {
   var heap = new_heap()
   a = add(edit heap)
   _ = heap.collect()
@@ -59,7 +60,7 @@ test "a link from an older object isn't a holder, and asking promotes nothing" {
   expect heap.collect(:young) == Report { checked: 1 }
 }
 
-test "a cleanup call can ask while other objects are waiting to be freed" {
+test "a cleanup call can list what's held while other objects are waiting to be freed" {
   var heap = new_heap()
   held = add(edit heap)
   children = List.filled_by(3, _ => heap.insert(Node { actions: [:list_held] }))
@@ -90,7 +91,7 @@ test "the references in a value are outside until its insert has stored it" {
   expect_held(edit heap, [parent.id])
 }
 
-test "asking between steps makes no difference to the round" {
+test "listing what's held between steps makes no difference to the round" {
   var heaps = [new_heap(), new_heap()]
   release_after = each(1..=30)
   var ids = List<Id>(), passing = List<Ref>()
@@ -113,4 +114,12 @@ test "asking between steps makes no difference to the round" {
   }
 
   expect steps >= 30 and heaps[0].size() == 3
+}
+
+test "listing what's held takes two looks at each object" {
+  var heap = new_heap()
+  _ = add_ring(edit heap, 1000)
+  _ = lose_ring(edit heap, 500)
+  _ = heap.list_held()
+  expect Meter.looks() == 2 * 1500
 }

@@ -13,7 +13,7 @@ test "a collection allocates nothing, whatever shape the links have" {
   expect heap.size() == 0
 }
 
-test "nor does a round of steps" {
+test "a round of steps allocates nothing, whatever shape the links have" {
   var heap = Heap<Node>.new(0, none)
   root = shapes.build(edit heap, each(Shape.all), 10_000)
   _ = shapes.build(edit heap, :ring, 100)

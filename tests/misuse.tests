@@ -100,7 +100,7 @@ test "listing what's held panics if it's shown more links than there are referen
 }
 
 // A collection misses this, since it has reached the child before it looks at the child's count.
-test "it does so even if a holder's links lead to that object first" {
+test "listing what's held panics at too many links, even if a holder's links lead there first" {
   sim.allow_panics(1)
   expect tasks.isolated(() => {
     var heap = Heap<VisitsTwice>.new(0, none)

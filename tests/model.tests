@@ -217,12 +217,12 @@ fn long_run(edit rng: random.Rng) -> List<Step> {
   })
 }
 
-test "they agree over long runs that lose many cycles" (seed: u32) {
+test "the heap and the model agree over long runs that lose many cycles" (seed: u32) {
   var rng = random.new(seed)
   expect_agreement(long_run(edit rng))
 }
 
-test "they agree on when to collect, and on which generation" (seed: u32) {
+test "the heap and the model agree on when to collect, and on which generation" (seed: u32) {
   var rng = random.new(seed)
   schedule = Schedule { young_limit: 1 + rng.below(3), ratio: 1 + rng.below(2) }
   var steps = long_run(edit rng)
@@ -238,7 +238,7 @@ test "they agree on when to collect, and on which generation" (seed: u32) {
 }
 
 // Nothing revives itself here, since a round may spare what a revived object reaches with no call.
-test "they agree if each full collection is a round of steps" (seed: u32) {
+test "the heap and the model agree if each full collection is a round of steps" (seed: u32) {
   var rng = random.new(seed)
   schedule = Schedule { young_limit: 1 + rng.below(3), ratio: 1 + rng.below(2) }
   steps = long_run(edit rng).map(step => if step is :insert(_) { Step.insert(false) } else { step })

@@ -150,6 +150,8 @@ test "no cleanup call can harm a holder, spoil a count or leak an object" (seed:
   expect_harmless_run(seed, uses_rounds: false)
 }
 
-test "nor can one during a round of steps" (seed: u32) {
+test "no cleanup call can harm a holder, spoil a count or leak an object during rounds" (
+  seed: u32,
+) {
   expect_harmless_run(seed, uses_rounds: true)
 }

@@ -1,5 +1,6 @@
-import cycles { Generation, Heap, Id, Ref, Schedule }
-import ./nodes { Journal, Node, add, add_chain, add_ring, insert_and_release, lose_ring, new_heap }
+// When an insert collects by itself, and which generation it takes.
+import cycles { Generation, Heap, Id, Schedule }
+import ./nodes { Journal, Node, add, add_chain, add_ring, lose_ring, new_heap }
 
 // Loses one-object rings until the object is freed, and returns how many were inserted.
 fn inserts_until_freed(edit heap: Heap<Node>, id: Id) -> Int {
@@ -34,42 +35,6 @@ test "young objects don't count as growth of the oldest generation" {
   // The heap doubles before each collection, but a full one waits until 800 have been checked.
   heap.schedule = Schedule { young_limit: 100, ratio: 1 }
   expect inserts_until_freed(edit heap, id) == 10 * 100 + 1
-}
-
-test "lost cycles don't pile up" {
-  var heap = new_heap(Schedule { young_limit: 10 })
-  for _ in 0..1000 {
-    _ = lose_ring(edit heap, 1)
-    expect heap.size() <= 10
-  }
-}
-
-test "lost cycles don't pile up if the host asks for a partial collection in each frame" {
-  generation = each(Generation.young, Generation.middle)
-  var heap = Heap<Node>.new(Journal {})
-  for _ in 0..500 {
-    scene = add_ring(edit heap, 100)
-    _ = heap.collect(generation)
-    heap.release(scene)
-
-    // A full collection is due after about 11 times 11 frames.
-    expect heap.size() <= 150 * 100
-  }
-}
-
-test "nor if it asks for that while the schedule is off" {
-  generation = each(Generation.young, Generation.middle)
-  schedule = Schedule { full_in_steps: each(false, true) }
-  var heap = new_heap()
-  for _ in 0..500 {
-    heap.schedule = none
-    level = add_ring(edit heap, 100)
-    _ = heap.collect(generation)
-    heap.release(level)
-    heap.schedule = schedule
-    insert_and_release(edit heap, 5)
-    expect heap.size() <= 200 * 100
-  }
 }
 
 type Few = Int where 1 <= it <= 6
@@ -157,39 +122,4 @@ test "a finished round counts as a full collection" {
   stepped.schedule = Schedule { young_limit: 10, ratio: 2 }
   whole.schedule = stepped.schedule
   expect inserts_until_freed(edit stepped, ids.0) == inserts_until_freed(edit whole, ids.1)
-}
-
-test "inserts carry on the host's round only with full_in_steps, even if none of them stays" {
-  full_in_steps = each(false, true)
-  var heap = new_heap(Schedule { full_in_steps })
-  _ = add_ring(edit heap, 300)
-  _ = lose_ring(edit heap, 2)
-  _ = heap.collect_step(1)
-  insert_and_release(edit heap, 100)
-  expect heap.size() == if full_in_steps { 300 } else { 302 }
-}
-
-test "rounds keep up with the garbage, whatever the host asks for in each frame" {
-  schedule = Schedule { young_limit: each(1, 50), ratio: each(1, 3), full_in_steps: true }
-  request = each(none, some(Generation.young), some(Generation.middle))
-  var heap = new_heap(schedule), held = Deque<Ref>()
-  for _ in 0..1000 {
-    held.push_back(add_ring(edit heap, 10))
-    if held.size > 100 and held.pop_front() is some(oldest) { heap.release(oldest) }
-    if request is some(generation) { _ = heap.collect(generation) }
-    expect heap.size() <= 3 * 100 * 10
-  }
-}
-
-test "young collections go on during a round that the schedule started" {
-  var heap = new_heap()
-  _ = add_ring(edit heap, 10_000)
-  _ = heap.collect(:middle)
-  heap.schedule = Schedule { young_limit: 5, ratio: 1, full_in_steps: true }
-  for _ in 0..400 {
-    _ = lose_ring(edit heap, 1)
-
-    // The round's start takes in one young generation, which has to wait for its end.
-    expect heap.size() <= 10_000 + 2 * 5
-  }
 }

@@ -1,9 +1,60 @@
-// Hosts that make objects where no insert can collect: with the schedule off, or in cleanup calls.
-// These use small schedules, and test/batches.stet has the default one.
-import cycles { Heap, Ref, Schedule }
+// The schedule keeps up with the garbage, so that the heap's size levels off. Most of these use
+// small schedules, and test/batches.stet and test/turnover.stet have the default one.
+import cycles { Generation, Heap, Ref, Schedule }
 import random
-import ./nodes { Action, Knot, Node, add_ring, insert_and_release, link, lose_ring, new_heap }
+import ./nodes {
+  Action, Journal, Knot, Node, add_ring, insert_and_release, link, lose_ring, new_heap,
+}
 
+test "lost cycles don't pile up" {
+  var heap = new_heap(Schedule { young_limit: 10 })
+  for _ in 0..1000 {
+    _ = lose_ring(edit heap, 1)
+    expect heap.size() <= 10
+  }
+}
+
+test "lost cycles don't pile up if the host asks for a partial collection in each frame" {
+  generation = each(Generation.young, Generation.middle)
+  var heap = Heap<Node>.new(Journal {})
+  for _ in 0..500 {
+    scene = add_ring(edit heap, 100)
+    _ = heap.collect(generation)
+    heap.release(scene)
+
+    // A full collection is due after about 11 times 11 frames.
+    expect heap.size() <= 150 * 100
+  }
+}
+
+test "lost cycles don't pile up if the host asks for partial collections with the schedule off" {
+  generation = each(Generation.young, Generation.middle)
+  schedule = Schedule { full_in_steps: each(false, true) }
+  var heap = new_heap()
+  for _ in 0..500 {
+    heap.schedule = none
+    level = add_ring(edit heap, 100)
+    _ = heap.collect(generation)
+    heap.release(level)
+    heap.schedule = schedule
+    insert_and_release(edit heap, 5)
+    expect heap.size() <= 200 * 100
+  }
+}
+
+test "rounds keep up with the garbage, whatever the host asks for in each frame" {
+  schedule = Schedule { young_limit: each(1, 50), ratio: each(1, 3), full_in_steps: true }
+  request = each(none, some(Generation.young), some(Generation.middle))
+  var heap = new_heap(schedule), held = Deque<Ref>()
+  for _ in 0..1000 {
+    held.push_back(add_ring(edit heap, 10))
+    if held.size > 100 and held.pop_front() is some(oldest) { heap.release(oldest) }
+    if request is some(generation) { _ = heap.collect(generation) }
+    expect heap.size() <= 3 * 100 * 10
+  }
+}
+
+// The places where a host can make a batch of objects, with no insert able to collect.
 type Source = schedule_off | cleanup_calls
 
 // What a host does in each of its turns.
@@ -75,7 +126,7 @@ fn Habit.take_turn(self, edit heap: Heap<Node>, edit held: Deque<Ref>) {
   for _ in 0..@loops { _ = lose_ring(edit heap, 1) }
 }
 
-test "the heap levels off, with up to 20 such objects for each of the host's inserts" (seed: u32) {
+test "the heap levels off with batches of up to 20 objects for each scheduled insert" (seed: u32) {
   var rng = random.new(seed)
   habit = draw_habit(edit rng)
   var heap = new_heap(habit.schedule), held = Deque<Ref>()
@@ -104,9 +155,7 @@ fn add_makers(edit heap: Heap<Node>, size: Int, actions: [Action], is_ring: Bool
   head
 }
 
-test "it levels off too if the calls come from old garbage, so that rounds make batches" (
-  seed: u32,
-) {
+test "the heap levels off if old garbage's cleanup calls make batches during rounds" (seed: u32) {
   var rng = random.new(seed)
   schedule = Schedule { young_limit: 1 + rng.below(2), ratio: 1, full_in_steps: true }
   var heap = new_heap(schedule), held = Deque<Ref>()
@@ -142,30 +191,4 @@ test "a lost batch of any size gets its calls, even if no later object stays" (s
   // Only a young generation that isn't full yet may be left.
   insert_and_release(edit heap, 10 * heap.size())
   expect heap.size() < lasting + habit.schedule.young_limit
-}
-
-test "README.md's budget for a frame keeps up, if it counts the cleanup calls' inserts" (
-  seed: u32,
-) {
-  var rng = random.new(seed)
-  var heap = new_heap(), held = Deque<Ref>()
-  lasting = 1 + rng.below(300)
-  rings = 1 + rng.below(5)
-  ring_size = 1 + rng.below(5)
-  size_to_lose = 1 + rng.below(30)
-  frames_held = rng.below(5)
-  inserts_per_frame = rings * (ring_size + size_to_lose)
-  _ = add_ring(edit heap, lasting)
-  for _ in 0..100 {
-    for _ in 0..rings {
-      ring = add_ring(edit heap, ring_size)
-      heap.get(ring.id).actions.push(:lose_ring(size_to_lose))
-      held.push_back(ring)
-      if held.size > frames_held * rings and held.pop_front() is some(lost) { heap.release(lost) }
-    }
-
-    _ = heap.collect(:young)
-    _ = heap.collect_step(40 * inserts_per_frame)
-    expect heap.size() <= 3 * (lasting + (frames_held + 1) * inserts_per_frame)
-  }
 }

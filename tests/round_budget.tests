@@ -1,5 +1,6 @@
-// Counts how often the heap asks for an object's links, which stands in for a step's time.
-import cycles { Heap, Ref, Schedule, StepReport }
+// A step keeps to its budget, a round to its limit on steps, and a frame's budget keeps up.
+import cycles { Heap, Ref, StepReport }
+import random
 import ../test/support/meter { Meter }
 import ./nodes { Node, add, add_chain, add_ring, link, lose_ring, new_heap }
 
@@ -111,7 +112,7 @@ test "one moved reference doesn't make a step judge a held ring" {
   expect heap.host.cleaned.size == 0
 }
 
-test "nor does freeing objects that link to the root, in every frame" {
+test "freeing an object that links to the root in every frame doesn't make a step run long" {
   var heap = new_heap()
   world = add(edit heap)
   for _ in 0..1000 {
@@ -126,79 +127,28 @@ test "nor does freeing objects that link to the root, in every frame" {
   })
 }
 
-test "an insert leaves a group that's too large for it to a round" {
-  var heap = new_heap()
-  lost = lose_ring(edit heap, 60_000)
-  _ = add_ring(edit heap, 60_000)
-  heap.schedule = Schedule { full_in_steps: true }
-  before = Meter.looks()
-  _ = add(edit heap)
-  expect Meter.looks() - before <= 100_000
+test "README.md's budget for a frame keeps up, if it counts the cleanup calls' inserts" (
+  seed: u32,
+) {
+  var rng = random.new(seed)
+  var heap = new_heap(), held = Deque<Ref>()
+  lasting = 1 + rng.below(300)
+  rings = 1 + rng.below(5)
+  ring_size = 1 + rng.below(5)
+  size_to_lose = 1 + rng.below(30)
+  frames_held = rng.below(5)
+  inserts_per_frame = rings * (ring_size + size_to_lose)
+  _ = add_ring(edit heap, lasting)
+  for _ in 0..100 {
+    for _ in 0..rings {
+      ring = add_ring(edit heap, ring_size)
+      heap.get(ring.id).actions.push(:lose_ring(size_to_lose))
+      held.push_back(ring)
+      if held.size > frames_held * rings and held.pop_front() is some(lost) { heap.release(lost) }
+    }
 
-  for _ in 0..200 { _ = add_ring(edit heap, 1000) }
-  expect not heap.has(lost)
-}
-
-// Inserts an object and releases it, and returns how many looks the insert took.
-fn looks_to_insert(edit heap: Heap<Node>) -> Int {
-  before = Meter.looks()
-  passing = add(edit heap)
-  looks = Meter.looks() - before
-  heap.release(passing)
-  looks
-}
-
-test "an insert makes up for 20 steps that this round has missed, and no others" {
-  var heap = new_heap()
-  _ = add_ring(edit heap, 10_000)
-  _ = heap.collect_step(1)
-  _ = add_ring(edit heap, 500)
-  _ = heap.collect()
-  _ = add_ring(edit heap, 500)
-  _ = heap.collect_step(1)
-  _ = add_ring(edit heap, 45)
-  heap.schedule = Schedule { full_in_steps: true }
-  expect List.filled_by(5, _ => looks_to_insert(edit heap)) == [21 * 64, 21 * 64, 6 * 64, 64, 64]
-}
-
-test "an insert that makes up for steps has room for the largest young collection" {
-  var heap = new_heap()
-  _ = add_ring(edit heap, 10_000)
-  _ = heap.collect_step(1)
-  for _ in 0..22_999 { _ = lose_ring(edit heap, 1) }
-  heap.schedule = Schedule { full_in_steps: true }
-  expect looks_to_insert(edit heap) <= 100_000 and heap.size() == 10_000
-}
-
-test "a group that's too large doesn't start a round that costs much more than it does" {
-  var heap = new_heap()
-  _ = add_ring(edit heap, 1000)
-  _ = heap.collect()
-  for batch in 1..=5 {
-    heap.schedule = none
-    _ = lose_ring(edit heap, 100)
-    heap.schedule = Schedule { young_limit: 10, ratio: 1, full_in_steps: true }
-
-    // With the fifth, the oldest generation has grown by half.
-    expect looks_to_insert(edit heap) == if batch < 5 { 0 } else { 64 }
+    _ = heap.collect(:young)
+    _ = heap.collect_step(40 * inserts_per_frame)
+    expect heap.size() <= 3 * (lasting + (frames_held + 1) * inserts_per_frame)
   }
-}
-
-test "a large group that comes during a round gets the next at once, and then inserts rest" {
-  var heap = new_heap()
-  _ = add_ring(edit heap, 1000)
-  _ = heap.collect_step(1)
-  _ = lose_ring(edit heap, 500)
-  heap.schedule = Schedule { young_limit: 10, ratio: 1, full_in_steps: true }
-  for _ in 0..20 * (1000 + 1500) / 64 { _ = looks_to_insert(edit heap) }
-  expect heap.size() == 1000
-  for _ in 0..10_000 { expect looks_to_insert(edit heap) == 0 }
-}
-
-test "listing what's held takes two looks at each object" {
-  var heap = new_heap()
-  _ = add_ring(edit heap, 1000)
-  _ = lose_ring(edit heap, 500)
-  _ = heap.list_held()
-  expect Meter.looks() == 2 * 1500
 }

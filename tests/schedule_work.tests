@@ -1,4 +1,5 @@
-// Counts the links that automatic collections visit, which stands in for their time.
+// The schedule's collections do a fixed amount of work for each call, counted in the links they
+// visit.
 import cycles { Heap, Id, Ref, Schedule }
 import random
 import ../test/support/meter { Meter }
