@@ -1,5 +1,6 @@
 import cycles { Heap, Id, Report }
-import ./nodes { Node, add, link, new_heap, release_kept }
+import ../test/support/meter { Meter }
+import ./nodes { Node, add, finish_round, link, lose_ring, new_heap, release_kept }
 
 // Makes two objects that hold each other, with no outside holder.
 fn add_lost_pair(edit heap: Heap<Node>, first_name: Str, second_name: Str) -> (Id, Id) {
@@ -101,10 +102,49 @@ test "an object that a cleanup call gives to the garbage is freed with it" {
   expect heap.size() == 0 and heap.host.cleaned.sorted() == ["a", "b", "new"]
 }
 
+test "garbage that a cleanup call's new object links to is revived until the next collection" {
+  var heap = new_heap()
+  a = lose_ring(edit heap, 1)
+  heap.get(a).name = "a"
+  heap.get(a).actions = [:adopt_new_with_link_back]
+  expect heap.collect() == Report { checked: 1, unreachable: 1, revived: 1 } and heap.size() == 2
+  expect heap.collect() == Report { checked: 2, unreachable: 2 } and heap.size() == 0
+  expect heap.host.cleaned == ["a", "new"] and Meter.cleanups() == 2
+}
+
+test "a link that a cleanup call moves within the garbage costs at most one more round" {
+  var heap = new_heap()
+  ids = List.filled_by(3, _ => lose_ring(edit heap, 1))
+  order = each([0, 1, 2], [0, 2, 1], [1, 0, 2], [1, 2, 0], [2, 0, 1], [2, 1, 0])
+  (a, b, c) = (ids[order[0]], ids[order[1]], ids[order[2]])
+  for (id, name) in [(a, "a"), (b, "b"), (c, "c")] { heap.get(id).name = name }
+  link(edit heap, a, b)
+  link(edit heap, a, c)
+  heap.get(a).actions = [:move_last_link(b)]
+  if each(none, some(1), some(1000)) is some(budget) {
+    for _ in 0..2 { _ = finish_round(edit heap, budget) }
+  } else {
+    _ = heap.collect()
+  }
+
+  expect heap.size() == 0 and heap.host.cleaned.sorted() == ["a", "b", "c"]
+}
+
 test "a collection inside a cleanup call checks nothing" {
   var heap = new_heap()
   (a, _) = add_lost_pair(edit heap, "a", "b")
   heap.get(a).actions = [:collect]
   expect heap.collect().unreachable == 2
   expect heap.host.reports == [Report {}]
+}
+
+fn drop(take _heap: Heap<Node>) {}
+
+test "dropping a heap makes no cleanup call, even during a round" {
+  var heap = new_heap()
+  _ = add(edit heap)
+  _ = lose_ring(edit heap, 2)
+  _ = heap.collect_step(1)
+  drop(heap)
+  expect Meter.cleanups() == 0
 }

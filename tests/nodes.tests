@@ -10,7 +10,10 @@ pub type Action =
   | keep_links
   | release_links
   | read_links
+  | move_last_link(Id)
   | adopt_new
+  | adopt_new_with_link_back
+  | keep_ring(Int)
   | lose_ring(Int)
   | add_knot(Knot)
   | collect
@@ -40,6 +43,7 @@ pub Node is Object {
   }
 
   fn clean_up(edit heap: Heap<Node>, id: Id) {
+    Meter.count_cleanup()
     for action in copy heap.get(id).actions { perform(edit heap, id, action) }
     name = copy heap.get(id).name
     heap.host.cleaned.push(name)
@@ -63,9 +67,17 @@ fn perform(edit heap: Heap<Node>, id: Id, action: Action) {
       names: List<Text> = heap.get(id).links.map(target => heap.get(target.id).name)
       heap.host.names_read.append(names)
     }
-    :adopt_new => {
+    :move_last_link(owner) => if heap.get(id).links.pop() is some(target) {
+      heap.get(owner).links.push(target)
+    }
+    :adopt_new | :adopt_new_with_link_back => {
       child = add(edit heap, "new")
+      if action is :adopt_new_with_link_back { link(edit heap, child.id, id) }
       heap.get(id).links.push(child)
+    }
+    :keep_ring(size) => {
+      ring = add_ring(edit heap, size)
+      heap.host.kept.push(ring)
     }
     :lose_ring(size) => _ = lose_ring(edit heap, size)
     :add_knot(knot) => {
@@ -132,6 +144,20 @@ pub fn insert_and_release(edit heap: Heap<Node>, times: Int = 1) {
     passing = add(edit heap)
     heap.release(passing)
   }
+}
+
+// Takes steps until one finishes a round, and adds up their reports.
+pub fn finish_round(edit heap: Heap<Node>, budget: Int) -> StepReport {
+  var total = StepReport {}
+  while not total.is_finished {
+    step = heap.collect_step(budget)
+    total.work += step.work
+    total.unreachable += step.unreachable
+    total.revived += step.revived
+    total.is_finished = step.is_finished
+  }
+
+  total
 }
 
 // Expects the list of what's held to match the host's references, given as one id for each.

@@ -1,20 +1,6 @@
 // What a round of steps frees and spares, whatever the host does between them.
-import cycles { Heap, Ref, Report, StepReport }
-import ./nodes { Node, add, add_chain, add_ring, link, lose_ring, new_heap, release_kept }
-
-// Takes steps until one finishes a round, and adds up their reports.
-fn finish_round(edit heap: Heap<Node>, budget: Int) -> StepReport {
-  var total = StepReport {}
-  while not total.is_finished {
-    step = heap.collect_step(budget)
-    total.work += step.work
-    total.unreachable += step.unreachable
-    total.revived += step.revived
-    total.is_finished = step.is_finished
-  }
-
-  total
-}
+import cycles { Ref, Report, StepReport }
+import ./nodes { add, add_chain, add_ring, finish_round, link, lose_ring, new_heap, release_kept }
 
 test "one step finishes a round of an empty heap" {
   var heap = new_heap()
