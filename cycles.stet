@@ -10,7 +10,7 @@ part freeing, stepping, heap_terms, proofs/heap_lemmas
 
 import ./ledger { Graph, Ledger, Slot, Zone }
 import ./round { Round }
-import ./schedule as scheduling
+import ./schedule as scheduling { Scheduler, Sizes }
 import ./web { Web }
 
 // A slot that reaches this version is never used again, since starting over at 0 would make its old
@@ -92,7 +92,7 @@ pub type Heap<T: Object> {
   pub schedule: Schedule?,  // With none, the heap only collects when it's asked to.
   cells: List<Cell<T>>,
   ledger: Ledger,
-  history: scheduling.History,
+  scheduler: Scheduler,
   round: Round = Round.new(),
 
   // Whether a release, a collection or a step is under way, in which case the caller is a cleanup
@@ -120,7 +120,7 @@ pub fn Heap.new(take host: T.Host, schedule: Schedule? = Schedule {}) -> Heap<T>
   claim not result.is_busy and result.web().counts_all_links()
   claim every id: Id { not result.has(id) }
 
-  Heap { host, schedule, cells: [], ledger: Ledger.new(), history: scheduling.History.new() }
+  Heap { host, schedule, cells: [], ledger: Ledger.new(), scheduler: Scheduler.new() }
 }
 
 // Returns the number of objects that haven't been freed.
@@ -129,12 +129,9 @@ pub fn Heap.size(self) -> Size { @ledger.size() - @ledger.holes }
 // Returns the number of slots in a zone and the later ones.
 fn Heap.size_from(self, zone: Zone) -> Size { @ledger.size() - @ledger.start(zone) }
 
-fn Heap.sizes(self) -> scheduling.Sizes {
-  scheduling.Sizes {
-    oldest: @ledger.end(:oldest) - @ledger.holes,
-    references: @ledger.references,
-    in_round: @ledger.round_end,
-  }
+// Returns what a full collection's time depends on.
+fn Heap.sizes(self) -> Sizes {
+  Sizes { objects: @ledger.end(:oldest) - @ledger.holes, references: @ledger.references }
 }
 
 // Stores a new object, and returns the only reference to it. If a collection or a step is due, that
@@ -156,7 +153,7 @@ pub fn Heap.insert(edit self, take value: T) -> Ref {
     @do_work_due(schedule)
     proof freeing_spares(old self, self, (old self).web())
   } else if @schedule is none and @has_round() {
-    @history.record_missed_step()
+    @scheduler.record_missed_step()
   }
 
   spec before = self
@@ -183,39 +180,39 @@ pub fn Heap.insert(edit self, take value: T) -> Ref {
 }
 
 inline fn Heap.has_work_due(self, schedule: Schedule) -> Bool {
-  @history.is_due(schedule, @size_from(:young))
-    or (schedule.full_in_steps and (@has_round() or @history.has_skipped()))
+  @scheduler.is_due(schedule, @size_from(:young))
+    or (schedule.full_in_steps and (@has_round() or @scheduler.has_skipped()))
 }
 
 fn Heap.do_work_due(edit self, schedule: Schedule) {
   claim @is_busy == old @is_busy and @suits_cleanup(old self) and @has_only_collected(old self)
 
   if @is_busy {
-    if schedule.full_in_steps and @has_round() { @history.record_missed_step() }
+    if schedule.full_in_steps and @has_round() { @scheduler.record_missed_step() }
     return
   }
 
-  if @history.is_due(schedule, @size_from(:young)) {
-    generation = @history.next(schedule, @sizes())
+  if @scheduler.is_due(schedule, @size_from(:young)) {
+    generation = @scheduler.next(schedule, @sizes(), @has_round())
     if generation is :oldest and schedule.full_in_steps {
-      _ = @collect_step(@history.take_budget())
+      _ = @collect_step(@scheduler.take_budget())
       return
     }
 
     group_size = @size_from(zone_of(generation))
     if scheduling.is_too_large(schedule, group_size) {
       @ledger.promote(:oldest, @ledger.size())
-      @history.record_skip(group_size, @sizes())
+      @scheduler.record_skip(group_size, @sizes())
     } else {
       _ = @collect(generation)
     }
   }
 
   if not schedule.full_in_steps { return }
-  if @has_round() or (@history.has_skipped() and @history.can_afford_full(@sizes())) {
-    _ = @collect_step(@history.take_budget())
-  } else if @history.has_skipped() {
-    @history.record_wait()
+  if @has_round() or (@scheduler.has_skipped() and @scheduler.can_afford_full(@sizes())) {
+    _ = @collect_step(@scheduler.take_budget())
+  } else if @scheduler.has_skipped() {
+    @scheduler.record_wait()
   }
 }
 
@@ -337,7 +334,7 @@ pub fn Heap.collect(edit self, generation: Generation = :oldest) -> Report {
   @is_busy = true
 
   // Even with no schedule, this can take an older collection's turn from one that's set later.
-  @history.take_turn(@schedule else Schedule {}, generation, @sizes())
+  @scheduler.take_turn(@schedule else Schedule {}, generation, @sizes(), @has_round())
   if generation is :oldest { @ledger.abandon_round() }
 
   survivors = zone_for_survivors(generation)
@@ -349,7 +346,7 @@ pub fn Heap.collect(edit self, generation: Generation = :oldest) -> Report {
   revived = @free_unless_revived(survivors)
   prove @has_only_freed(old self)
   @free_any_dying()  // The garbage may have held the last reference to an older object.
-  @history.record(generation, end - start, @sizes())
+  @scheduler.record_collection(generation, end - start, @sizes())
   @is_busy = false
   proof freeing_spares(old self, self, (old self).web())
   Report { checked: end - start, unreachable: end - start - reachable, revived }
@@ -391,7 +388,7 @@ pub fn Heap.collect_step(edit self, budget: Int) -> StepReport {
   }
 
   report.is_finished = not @has_round()
-  if report.is_finished { @history.record_round_end(@sizes()) }
+  if report.is_finished { @scheduler.record_round_end(@sizes()) }
   @is_busy = false
   proof freeing_spares(old self, self, (old self).web())
   report

@@ -206,7 +206,7 @@ fn Heap.clean_up_once(edit self, slot: Slot) {
   T.clean_up(edit self, id)
   @effects = proof_only(@effects + @effect_since(before))
   if @ledger.size() > size {
-    @history.record_cleanup(@ledger.size() - size, @ledger.references - references)
+    @scheduler.record_cleanup(@ledger.size() - size, @ledger.references - references)
   }
 }
 

@@ -11,7 +11,7 @@ const units_to_free = 2
 fn Heap.start_round(edit self) {
   @ledger.start_round()
   @round = Round.new()
-  @history.record_round_start()
+  @scheduler.record_round_start()
 }
 
 fn Heap.has_round(self) -> Bool { @ledger.round_end > 0 }
