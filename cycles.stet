@@ -10,7 +10,7 @@ part freeing, stepping, heap_terms, proofs/heap_lemmas
 
 import ./ledger { Graph, Ledger, Slot, Zone }
 import ./round { Round }
-import ./schedule as scheduling { Scheduler, Sizes }
+import ./schedule as scheduling { Plan, Scheduler, Sizes, sizes_of }
 import ./web { Web }
 
 // A slot that reaches this version is never used again, since starting over at 0 would make its old
@@ -126,14 +126,6 @@ pub fn Heap.new(take host: T.Host, schedule: Schedule? = Schedule {}) -> Heap<T>
 // Returns the number of objects that haven't been freed.
 pub fn Heap.size(self) -> Size { @ledger.size() - @ledger.holes }
 
-// Returns the number of slots in a zone and the later ones.
-fn Heap.size_from(self, zone: Zone) -> Size { @ledger.size() - @ledger.start(zone) }
-
-// Returns what a full collection's time depends on.
-fn Heap.sizes(self) -> Sizes {
-  Sizes { objects: @ledger.end(:oldest) - @ledger.holes, references: @ledger.references }
-}
-
 // Stores a new object, and returns the only reference to it. If a collection or a step is due, that
 // runs first, and may make cleanup calls.
 pub fn Heap.insert(edit self, take value: T) -> Ref {
@@ -149,13 +141,9 @@ pub fn Heap.insert(edit self, take value: T) -> Ref {
       == Int(slot == result.id.slot) - targets_of(value).count_of(slot)
   }
 
-  if @schedule is some(schedule) and @has_work_due(schedule) {
-    @do_work_due(schedule)
-    proof freeing_spares(old self, self, (old self).web())
-  } else if @schedule is none and @has_round() {
-    @scheduler.record_missed_step()
-  }
-
+  plan = @scheduler.plan_insert(@schedule, @ledger, is_in_cleanup: @is_busy)
+  if plan.duty is not none or plan.step is not none { @carry_out(plan) }
+  proof freeing_spares(old self, self, (old self).web())
   spec before = self
 
   var slot = @ledger.add()
@@ -179,41 +167,20 @@ pub fn Heap.insert(edit self, take value: T) -> Ref {
   Ref { id: Id { slot, version: @cells[slot].version } }
 }
 
-inline fn Heap.has_work_due(self, schedule: Schedule) -> Bool {
-  @scheduler.is_due(schedule, @size_from(:young))
-    or (schedule.full_in_steps and (@has_round() or @scheduler.has_skipped()))
-}
-
-fn Heap.do_work_due(edit self, schedule: Schedule) {
+fn Heap.carry_out(edit self, plan: Plan) {
   claim @is_busy == old @is_busy and @suits_cleanup(old self) and @has_only_collected(old self)
 
-  if @is_busy {
-    if schedule.full_in_steps and @has_round() { @scheduler.record_missed_step() }
-    return
-  }
-
-  if @scheduler.is_due(schedule, @size_from(:young)) {
-    generation = @scheduler.next(schedule, @sizes(), @has_round())
-    if generation is :oldest and schedule.full_in_steps {
-      _ = @collect_step(@scheduler.take_budget())
-      return
-    }
-
-    group_size = @size_from(zone_of(generation))
-    if scheduling.is_too_large(schedule, group_size) {
+  match plan.duty {
+    some(:collect(generation)) => _ = @collect(generation)
+    some(:skip(group_size)) => {
       @ledger.promote(:oldest, @ledger.size())
-      @scheduler.record_skip(group_size, @sizes())
-    } else {
-      _ = @collect(generation)
+      @scheduler.record_skip(group_size, sizes_of(@ledger))
     }
+    none => {}
   }
 
-  if not schedule.full_in_steps { return }
-  if @has_round() or (@scheduler.has_skipped() and @scheduler.can_afford_full(@sizes())) {
-    _ = @collect_step(@scheduler.take_budget())
-  } else if @scheduler.has_skipped() {
-    @scheduler.record_wait()
-  }
+  step = plan.step else return
+  if @scheduler.take_budget(step, @ledger) is some(budget) { _ = @collect_step(budget) }
 }
 
 // Says whether an object is still there. The other calls that take an Id panic if it isn't.
@@ -332,9 +299,7 @@ pub fn Heap.collect(edit self, generation: Generation = :oldest) -> Report {
 
   if @is_busy { return Report {} }
   @is_busy = true
-
-  // Even with no schedule, this can take an older collection's turn from one that's set later.
-  @scheduler.take_turn(@schedule else Schedule {}, generation, @sizes(), @has_round())
+  @scheduler.take_turn(@schedule, generation, @ledger)
   if generation is :oldest { @ledger.abandon_round() }
 
   survivors = zone_for_survivors(generation)
@@ -346,7 +311,7 @@ pub fn Heap.collect(edit self, generation: Generation = :oldest) -> Report {
   revived = @free_unless_revived(survivors)
   prove @has_only_freed(old self)
   @free_any_dying()  // The garbage may have held the last reference to an older object.
-  @scheduler.record_collection(generation, end - start, @sizes())
+  @scheduler.record_collection(generation, end - start, sizes_of(@ledger))
   @is_busy = false
   proof freeing_spares(old self, self, (old self).web())
   Report { checked: end - start, unreachable: end - start - reachable, revived }
@@ -375,9 +340,9 @@ pub fn Heap.collect_step(edit self, budget: Int) -> StepReport {
   var report = StepReport {}
   if @is_busy { return report }
   @is_busy = true
-  if not @has_round() { @start_round() }
+  if not @ledger.has_round() { @start_round() }
 
-  while @has_round() and report.work < budget {
+  while @ledger.has_round() and report.work < budget {
     // Nothing needs to be known of the round, since each structure is judged afresh.
     invariant @is_busy and @ledger.is_settled() and @ledger.has_no_garbage_zones()
     invariant @has_only_collected(old self)  // This is enough for `spares`, below.
@@ -387,8 +352,8 @@ pub fn Heap.collect_step(edit self, budget: Int) -> StepReport {
     if ready is some(start) { @judge(start, edit report) }
   }
 
-  report.is_finished = not @has_round()
-  if report.is_finished { @scheduler.record_round_end(@sizes()) }
+  report.is_finished = not @ledger.has_round()
+  if report.is_finished { @scheduler.record_round_end(sizes_of(@ledger)) }
   @is_busy = false
   proof freeing_spares(old self, self, (old self).web())
   report

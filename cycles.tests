@@ -54,5 +54,5 @@ test "the schedule doesn't count a round's holes as objects" {
   passing = add(edit heap)
   _ = heap.collect_step(1)
   heap.release(passing)
-  expect heap.ledger.holes == 1 and heap.sizes().objects == 3
+  expect heap.ledger.holes == 1 and sizes_of(heap.ledger).objects == 3
 }

@@ -200,14 +200,16 @@ fn Heap.clean_up_once(edit self, slot: Slot) {
   if not @ledger.mark_cleaned(slot) { return }
   id = Id { slot, version: @cells[slot].version }
   @called = proof_only(@called + [id])
-  size = @ledger.size()
-  references = @ledger.references
+  totals = @totals()
   spec before = self
   T.clean_up(edit self, id)
   @effects = proof_only(@effects + @effect_since(before))
-  if @ledger.size() > size {
-    @scheduler.record_cleanup(@ledger.size() - size, @ledger.references - references)
-  }
+  @scheduler.record_cleanup(totals, @totals())
+}
+
+// This includes any holes, which a cleanup call doesn't change.
+fn Heap.totals(self) -> Sizes {
+  Sizes { objects: @ledger.size(), references: @ledger.references }
 }
 
 fn Cell.each_target(self, visit: fn(Slot)) {

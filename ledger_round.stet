@@ -14,6 +14,7 @@ pub fn Ledger.start_round(edit self) {
   @round_end = @size()
 }
 
+pub fn Ledger.has_round(self) -> Bool { @round_end > 0 }
 pub fn Ledger.is_hole(self, slot: Slot) -> Bool { @headers[slot].is_hole }
 pub fn Ledger.starts_structure(self, slot: Slot) -> Bool { @headers[slot].starts_structure }
 

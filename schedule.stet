@@ -1,5 +1,7 @@
-// Decides when a heap collects by itself, and how much it checks.
+// Decides when a heap collects by itself, and how much it checks. `plan_insert` has all that an
+// insert does about that.
 
+import ./ledger { Ledger }
 import ./pace { Pace }
 
 // An object starts young. The survivors of a young collection move to the middle generation, and
@@ -31,6 +33,19 @@ const references_per_check = 8
 // generation, and on the references to all objects, which are at least as many as the links.
 pub data Sizes { objects: Size = 0, references: Size = 0 }
 
+pub fn sizes_of(ledger: Ledger) -> Sizes {
+  Sizes { objects: ledger.end(:oldest) - ledger.holes, references: ledger.references }
+}
+
+// What an insert does before it stores its object: first a duty, and then a step of a round.
+pub data Plan { duty: Duty? = none, step: Step? = none }
+
+// To skip is to move this many young or middle objects to the oldest generation, unchecked.
+pub type Duty = collect(Generation) | skip(Size)
+
+// A step starts a round if none is under way.
+pub type Step = always | if_affordable
+
 // What a heap remembers in order to follow a schedule.
 pub type Scheduler {
   history: History = History {},
@@ -59,32 +74,64 @@ type Latecomers {
 
 pub fn Scheduler.new() -> Scheduler { Scheduler {} }
 
-// Says whether an insert has to collect first.
-pub fn Scheduler.is_due(self, schedule: Schedule, young_size: Size) -> Bool {
-  young_size >= schedule.young_limit or @history.is_behind
+// This is inline because every insert asks it, and the plan is usually empty.
+pub inline fn Scheduler.plan_insert(
+  edit self,
+  schedule: Schedule?,
+  ledger: Ledger,
+  is_in_cleanup: Bool,
+) -> Plan {
+  // Nothing can be done in a cleanup call or with no schedule, so later inserts make up for the
+  // step. With no schedule, that's in case one with steps is set afterward.
+  if is_in_cleanup or schedule is none {
+    if ledger.has_round() and (schedule?.full_in_steps else true) { @pace.record_missed_step() }
+    return Plan {}
+  }
+
+  rules = schedule else never
+  young_size = ledger.size() - ledger.start(:young)
+  if young_size < rules.young_limit and not @history.is_behind {
+    return Plan { step: @step_due(rules, ledger) }
+  }
+
+  // A collection is due. One that would be a long pause is left to a round.
+  generation = @history.next(rules, sizes_of(ledger), ledger.has_round())
+  if generation is :oldest and rules.full_in_steps { return Plan { step: :always } }
+
+  step = @step_due(rules, ledger)
+  group_size = if generation is :young { young_size } else { ledger.size() - ledger.start(:middle) }
+  if is_too_large(rules, group_size) {
+    return Plan { duty: :skip(group_size), step: step else :if_affordable }
+  }
+
+  Plan { duty: :collect(generation), step }
 }
 
-pub fn Scheduler.next(self, schedule: Schedule, sizes: Sizes, has_round: Bool) -> Generation {
-  @history.next(schedule, sizes, has_round)
+// Inserts carry on any round, and start one for the objects that have been skipped.
+inline fn Scheduler.step_due(self, schedule: Schedule, ledger: Ledger) -> Step? {
+  if not schedule.full_in_steps { return none }
+  if ledger.has_round() { return :always }
+  if @latecomers.skipped > 0 { return :if_affordable }
+  none
 }
 
-pub fn Scheduler.can_afford_full(self, sizes: Sizes) -> Bool { @history.can_afford_full(sizes) }
+// Returns the budget for a plan's step, or none if it has to wait. That depends on the sizes that
+// the plan's duty has left.
+pub fn Scheduler.take_budget(edit self, step: Step, ledger: Ledger) -> Int? {
+  if step is :always or @history.can_afford_full(sizes_of(ledger)) { return @pace.take_budget() }
+
+  // Each insert that waits counts as a check. Otherwise skipped objects could wait for good, if all
+  // the later ones were freed young.
+  @history.checked_since_full += 1
+  none
+}
 
 // Says whether an insert has to leave a young or middle group to a round. The schedule's own groups
 // are at most twice the usual size, when a round's end has put off a middle collection. Larger ones
 // come from cleanup calls that insert, or from a time with another schedule.
-pub fn is_too_large(schedule: Schedule, group_size: Size) -> Bool {
+fn is_too_large(schedule: Schedule, group_size: Size) -> Bool {
   schedule.full_in_steps and group_size / schedule.young_limit > 2 * (schedule.ratio + 1)
 }
-
-pub fn Scheduler.has_skipped(self) -> Bool { @latecomers.skipped > 0 }
-
-// While skipped objects wait for a round, each insert counts as a check. Otherwise they could wait
-// for good, if all the later objects were freed young.
-pub fn Scheduler.record_wait(edit self) { @history.checked_since_full += 1 }
-
-pub fn Scheduler.record_missed_step(edit self) { @pace.record_missed_step() }
-pub fn Scheduler.take_budget(edit self) -> Int { @pace.take_budget() }
 
 // Notes that a group was too large, and has joined the oldest generation. It counts as a middle
 // collection, which puts off the next full one's turn, so its round mustn't wait for that turn.
@@ -93,33 +140,19 @@ pub fn Scheduler.record_skip(edit self, group_size: Size, sizes: Sizes) {
   @latecomers.skipped += group_size
 }
 
-// Notes a cleanup call that inserted. An object that it released again has left no reference.
-pub fn Scheduler.record_cleanup(edit self, inserts: Size, references_gained: Int) {
-  if references_gained <= 0 { return }
-  @latecomers.added_by_cleanup.objects += min(inserts, references_gained)
-  @latecomers.added_by_cleanup.references += references_gained
+// Notes what a cleanup call has added, given the whole heap's sizes before and after it. An object
+// that the call released again is still there, but has left no reference, so it doesn't count.
+pub inline fn Scheduler.record_cleanup(edit self, before: Sizes, after: Sizes) {
+  if after.objects <= before.objects or after.references <= before.references { return }
+  references = after.references - before.references
+  @latecomers.added_by_cleanup.objects += min(after.objects - before.objects, references)
+  @latecomers.added_by_cleanup.references += references
 }
 
 // Notes that a collection is starting, and whether the schedule would have made it an older one.
-pub fn Scheduler.take_turn(
-  edit self,
-  schedule: Schedule,
-  generation: Generation,
-  sizes: Sizes,
-  has_round: Bool,
-) {
-  spec choice = (old @history).next(schedule, sizes, has_round)
-
-  claim if generation == choice { not @history.is_behind }
-  claim if Int(generation) < Int(choice) {
-    @history.next(schedule, sizes, has_round) == choice and @history.is_behind
-  }
-
-  @history.is_behind = match generation {
-    :young => @history.next(schedule, sizes, has_round) is not :young
-    :middle => @history.is_time_for_full(schedule, sizes, has_round)
-    :oldest => false
-  }
+pub fn Scheduler.take_turn(edit self, schedule: Schedule?, generation: Generation, ledger: Ledger) {
+  // Even with no schedule, this can take an older collection's turn from one that's set later.
+  @history.take_turn(schedule else Schedule {}, generation, sizes_of(ledger), ledger.has_round())
 }
 
 // Notes a collection, along with the sizes after it.
@@ -170,7 +203,7 @@ fn Latecomers.subtracted_from(self, sizes: Sizes) -> Sizes {
   // them twice.
   objects = max(@skipped, @added_by_cleanup.objects)
 
-  // Some of them may be young still, or have been freed.
+  // Latecomers that are still young, or have been freed, could take these below zero.
   Sizes {
     objects: max(sizes.objects - objects, 0),
     references: max(sizes.references - @added_by_cleanup.references, 0),
@@ -184,6 +217,27 @@ fn History.next(self, schedule: Schedule, sizes: Sizes, has_round: Bool) -> Gene
 
   if @young_runs < schedule.ratio and not @is_behind { return :young }
   if @is_time_for_full(schedule, sizes, has_round) { :oldest } else { :middle }
+}
+
+fn History.take_turn(
+  edit self,
+  schedule: Schedule,
+  generation: Generation,
+  sizes: Sizes,
+  has_round: Bool,
+) {
+  spec choice = (old self).next(schedule, sizes, has_round)
+
+  claim if generation == choice { not @is_behind }
+  claim if Int(generation) < Int(choice) {
+    @next(schedule, sizes, has_round) == choice and @is_behind
+  }
+
+  @is_behind = match generation {
+    :young => @next(schedule, sizes, has_round) is not :young
+    :middle => @is_time_for_full(schedule, sizes, has_round)
+    :oldest => false
+  }
 }
 
 fn History.is_time_for_full(self, schedule: Schedule, sizes: Sizes, has_round: Bool) -> Bool {

@@ -47,11 +47,11 @@ test "a group is too large for an insert at 23,000 objects, and only with full_i
 test "the next round is faster by the share of the heap that cleanup calls added, up to 21 times" {
   (inserts, references_gained, budget) = each((500, 0, 64), (500, 600, 128), (5000, 6000, 21 * 64))
   var scheduler = Scheduler.new()
-  scheduler.record_cleanup(inserts, references_gained)
+  scheduler.record_cleanup(Sizes {}, Sizes { objects: inserts, references: references_gained })
   scheduler.record_round_end(Sizes { objects: 999, references: 999 })
   scheduler.record_round_start()
-  expect scheduler.take_budget() == budget
+  expect scheduler.pace.take_budget() == budget
 
   scheduler.record_round_end(Sizes { objects: 999, references: 999 })
-  expect scheduler.take_budget() == 64
+  expect scheduler.pace.take_budget() == 64
 }

@@ -14,8 +14,6 @@ fn Heap.start_round(edit self) {
   @scheduler.record_round_start()
 }
 
-fn Heap.has_round(self) -> Bool { @ledger.round_end > 0 }
-
 // Collects the round's objects from `start` on, as a group of their own.
 fn Heap.judge(edit self, start: Size, edit report: StepReport) {
   proved require @is_busy and @ledger.is_settled()
