@@ -232,7 +232,7 @@ pub fn Heap.list_held(edit self) -> List<Held> {
 
   claim @web().counts_all_links()
 
-  // Without this step, the proof that none is left out needs a long search.
+  // Without this hint, the proof that none is left out needs a long search.
   prove every slot: Slot {
     if @web().holders(slot) > 0 { @ledger.held_slots(@web()).has(slot) }
   }

@@ -1,4 +1,4 @@
-// The steps by which a release or a collection cleans up objects and frees them.
+// How a release, a collection or a step cleans up objects and frees them.
 
 part of cycles
 
@@ -13,7 +13,7 @@ fn Heap.condemn_unreachable(edit self, start: Size, end: Size, survivors: Zone) 
     (@ledger.zone(slot) == :condemned) == (group.has(slot) and not @web().reaches(group, slot))
   }
 
-  claim @web().is_garbage(@ledger.suspects())
+  claim @web().is_garbage(@ledger.found_garbage())
 
   reachable = @promote_reachable(start, end, survivors)
   @ledger.condemn_rest(end)
@@ -45,18 +45,18 @@ fn Heap.clean_up_condemned(edit self) {
   claim @is_busy and @ledger.is_settled() and @ledger.cleaned_are_marked()
   claim @owes_no_calls(old self) and @keeps_holders(old self)
   claim every id: Id {
-    if (old self).is_condemned(id) { @calls_for(id) == 1 and @is_suspect_or_freed(id) }
+    if (old self).is_condemned(id) { @calls_for(id) == 1 and @is_found_garbage_or_freed(id) }
   }
 
-  claim @has_only_marked_suspects(old self) and @ledger.start(:condemned) == @ledger.end(:condemned)
+  claim @has_only_marked_garbage(old self) and @ledger.start(:condemned) == @ledger.end(:condemned)
 
   while @ledger.next_condemned() is some(slot) {
     invariant @is_busy and @ledger.is_settled() and @ledger.cleaned_are_marked()
     invariant @owes_no_calls(old self) and @keeps_holders(old self)
-    invariant @has_only_marked_suspects(old self)
+    invariant @has_only_marked_garbage(old self)
     invariant every id: Id {
       if (old self).is_condemned(id) {
-        (@is_condemned(id) or @calls_for(id) == 1) and @is_suspect_or_freed(id)
+        (@is_condemned(id) or @calls_for(id) == 1) and @is_found_garbage_or_freed(id)
       }
     }
 
@@ -69,27 +69,27 @@ fn Heap.clean_up_condemned(edit self) {
 // of its own. Returns the number that were revived.
 fn Heap.free_unless_revived(edit self, survivors: Zone) -> Size {
   proved require @is_busy and @ledger.is_settled() and @ledger.cleaned_are_marked()
-  spec suspects = (old @ledger).cleaned_slots()
+  spec found = (old @ledger).cleaned_slots()
 
   claim @is_busy and @ledger.leaving is none and @ledger.has_no_garbage_zones()
   claim @called == old @called and @keeps_holders(old self) and @keeps_links(old self)
-  claim if (old self).web().is_garbage(suspects) {
-    every id: Id { not (suspects.has(id.slot) and @has(id)) }
+  claim if (old self).web().is_garbage(found) {
+    every id: Id { not (found.has(id.slot) and @has(id)) }
   }
 
   // Whatever can be reached again is spared, and the rest of the garbage is freed.
   claim every id: Id {
-    is_still_lost = suspects.has(id.slot) and not (old self).web().reaches(suspects, id.slot)
+    is_still_lost = found.has(id.slot) and not (old self).web().reaches(found, id.slot)
     @has(id) == ((old self).has(id) and not is_still_lost)
   }
 
   spec seen = @web()
-  proof if seen.is_garbage(suspects) { web.garbage_is_unreached(seen, suspects) }
+  proof if seen.is_garbage(found) { web.garbage_is_unreached(seen, found) }
   revived = @promote_reachable(@ledger.start(:cleaned), @ledger.end(:cleaned), survivors)
 
   // Just the objects that are still lost are left in the zone that's about to be freed.
   prove every slot: Slot {
-    (@ledger.zone(slot) == :cleaned) == (suspects.has(slot) and not seen.reaches(suspects, slot))
+    (@ledger.zone(slot) == :cleaned) == (found.has(slot) and not seen.reaches(found, slot))
   }
 
   @free_cleaned()

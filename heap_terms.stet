@@ -25,7 +25,7 @@ spec fn Heap.is_object(self, slot: Slot) -> Bool { @ledger.zone(slot) is not non
 spec fn Heap.is_condemned(self, id: Id) -> Bool { @has(id) and @ledger.zone(id.slot) == :condemned }
 spec fn Heap.calls_for(self, id: Id) -> Int { @called.count_of(id) }
 
-spec fn Heap.is_suspect_or_freed(self, id: Id) -> Bool {
+spec fn Heap.is_found_garbage_or_freed(self, id: Id) -> Bool {
   zone = @ledger.zone(id.slot)
   version_at(@cells, id.slot) > id.version
     or (@has(id) and (zone == :cleaned or zone == :condemned))
@@ -81,14 +81,14 @@ spec fn Heap.has_only_collected(self, before: Heap<T>) -> Bool {
 }
 
 // If the cleanup calls were quiet, the same garbage is there, and only it has had them.
-spec fn Heap.has_only_marked_suspects(self, before: Heap<T>) -> Bool {
+spec fn Heap.has_only_marked_garbage(self, before: Heap<T>) -> Bool {
   @effects.size >= before.effects.size
     and if @is_quiet_since(before) {
       identical(@effects, before.effects)
         and @same_objects(before)
-        and @ledger.suspects() == before.ledger.suspects()
+        and @ledger.found_garbage() == before.ledger.found_garbage()
         and every id: Id {
-          if @has(id) and not @ledger.suspects().has(id.slot) {
+          if @has(id) and not @ledger.found_garbage().has(id.slot) {
             @calls_for(id) == before.calls_for(id)
           }
         }

@@ -18,7 +18,9 @@ const retired: u32 = max_slots
 // and all the younger ones make one range, and moving a boundary promotes many objects at once.
 //
 // Two zones are empty except during a collection or a step. Its garbage is `condemned` at first,
-// and becomes `cleaned` one object at a time, as the cleanup calls are made.
+// and becomes `cleaned` one object at a time, as the cleanup calls are made. Before that, a step
+// borrows the empty `cleaned` zone for the suspects that it's about to search, since they have to
+// be side by side. None of those is left there once the search has sorted them.
 pub type Zone = oldest | middle | cleaned | condemned | young
 
 const zone_count = Zone.all.size
@@ -61,7 +63,8 @@ pub type Ledger {
   // The sum of the objects' counts.
   pub readonly references: Size = 0,
 
-  // How many times `remove` has been called.
+  // A step charges for the objects that are freed as their counts reach zero, and learns their
+  // number from how much this rises while it judges a structure. Each call of `remove` adds one.
   pub readonly removals: Size = 0,
 
   // Where the slots that are in a round end, and how many of them are holes. With no round, both

@@ -74,6 +74,7 @@ internal fn Ledger.abandon_round(edit self) {
 }
 
 // Takes the round's objects from `start` on, and moves them to the cleaned zone to be searched.
+// They are only suspects, and are there just because that zone is empty.
 internal fn Ledger.set_aside(edit self, start: Size) {
   proved require @is_settled()
   claim @keeps_objects(old self)

@@ -32,7 +32,7 @@ pub spec fn Ledger.held_slots(self, seen: Web) -> [Slot] {
 }
 
 // The garbage that a collection has found, whether or not it has been cleaned up yet.
-pub spec fn Ledger.suspects(self) -> [Slot] { @slots(@start(:cleaned), @end(:condemned)) }
+pub spec fn Ledger.found_garbage(self) -> [Slot] { @slots(@start(:cleaned), @end(:condemned)) }
 
 pub spec fn Ledger.has_only_marked(self, before: Ledger, slot: Slot) -> Bool {
   @order == before.order
@@ -83,7 +83,7 @@ pub spec fn Ledger.keeps_objects(self, before: Ledger) -> Bool {
 // Only the line between the oldest and middle generations has changed, and who's on each side of
 // it.
 pub spec fn Ledger.has_aged(self, before: Ledger) -> Bool {
-  @suspects() == before.suspects()
+  @found_garbage() == before.found_garbage()
     and @counts() == before.counts()
     and @capacity() == before.capacity()
     and @leaving == before.leaving
@@ -138,7 +138,7 @@ pub spec fn Ledger.has_added(self, before: Ledger, slot: Slot) -> Bool {
 }
 
 // Only counts have changed, along with which objects are dying.
-pub spec fn Ledger.same_objects(self, before: Ledger) -> Bool {
+pub spec fn Ledger.has_only_recounted(self, before: Ledger) -> Bool {
   @order == before.order
     and @ends == before.ends
     and @leaving == before.leaving
@@ -152,7 +152,7 @@ pub spec fn Ledger.same_objects(self, before: Ledger) -> Bool {
 
 // The same, and each count has gone down by one for each time that it's among the targets.
 pub spec fn Ledger.has_released(self, before: Ledger, targets: [Slot]) -> Bool {
-  @same_objects(before) and every slot: Slot {
+  @has_only_recounted(before) and every slot: Slot {
     @live_count(slot) == before.live_count(slot) - targets.count_of(slot)
   }
 }
@@ -166,7 +166,7 @@ pub spec fn Ledger.has_released_outside_cleaned(
   sources: [Slot],
   targets: [Slot],
 ) -> Bool {
-  @same_objects(before) and every slot: Slot {
+  @has_only_recounted(before) and every slot: Slot {
     if before.zone(slot) == :cleaned {
       @headers[slot] == before.headers[slot]
     } else {

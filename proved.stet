@@ -6,7 +6,7 @@ import ./cycles { Generation, Heap, Id, Object, Ref, Schedule }
 pub data Node { links: List<Ref> }
 
 // Each way to change a heap, whether or not it's in a cleanup call.
-pub type Step =
+pub type Operation =
   | insert(Node)
   | retain(Id)
   | release(Ref)
@@ -18,7 +18,7 @@ pub type Step =
   | stop
 
 pub Node is Object {
-  Host = List<Step>
+  Host = List<Operation>
 
   fn each_link(self, visit: fn(Ref)) {
     for link in @links { visit(link) }
@@ -37,8 +37,8 @@ pub Node is Object {
 pub fn follow_script(edit heap: Heap<Node>) {
   claim heap.suits_cleanup(old heap)
 
-  while heap.host.pop() is some(step) {
-    match take step {
+  while heap.host.pop() is some(operation) {
+    match take operation {
       :insert(node) => _ = heap.insert(node)
       :retain(id) => _ = heap.retain(id)
       :release(reference) => heap.release(reference)

@@ -47,7 +47,7 @@ pub spec data Path { slots: List<Slot> }
 pub spec fn Web.leads_to(self, group: [Slot], path: [Slot], slot: Slot) -> Bool {
   path.size > 0
     and @remainder(group, path[0]) > 0
-    and (every step in path { group.has(step) })
+    and (every member in path { group.has(member) })
     and (every i in 1..path.size { @targets(path[i - 1]).has(path[i]) })
     and path[path.size - 1] == slot
 }

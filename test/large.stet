@@ -1,5 +1,5 @@
-// Collects and lists heaps that are too deep for any recursion, and too large for any quadratic
-// step.
+// Collects and lists heaps that are too deep for any recursion, and too large for anything
+// quadratic.
 import cycles { Heap, Held, Report }
 import ../bench/shapes { Node, Shape }
 

@@ -108,8 +108,8 @@ fn Model.collect_on_request(edit self, schedule: Schedule?, age: Int) -> Report 
   @collect(age)
 }
 
-// A step's numbers pick from the roots, or from the objects that are alive.
-type Step =
+// An operation's numbers pick from the roots, or from the objects that are alive.
+type Operation =
   | insert(Bool)
   | retain(u8)
   | release(u8)
@@ -126,9 +126,9 @@ data Pair {
   model: Model = Model {},
 }
 
-fn Pair.apply(edit self, step: Step) {
+fn Pair.apply(edit self, operation: Operation) {
   alive = @model.alive()
-  match step {
+  match operation {
     :insert(revives_itself) => {
       if @heap.schedule is some(schedule) { @model.collect_if_due(schedule) }
       root = add(edit @heap, "{@ids.size}")
@@ -177,10 +177,10 @@ fn Pair.apply(edit self, step: Step) {
   @model.free_unreferenced()
 }
 
-fn expect_agreement(steps: [Step], schedule: Schedule? = none, step_budget: Int? = none) {
+fn expect_agreement(operations: [Operation], schedule: Schedule? = none, step_budget: Int? = none) {
   var pair = Pair { heap: new_heap(schedule), step_budget }
-  for step in steps {
-    pair.apply(step)
+  for operation in operations {
+    pair.apply(operation)
     expect pair.heap.size() == pair.model.alive().size
     expect_held(edit pair.heap, (pair.model.roots + pair.model.kept).map(root => pair.ids[root]))
     references = pair.model.references_from_outside([])
@@ -197,16 +197,17 @@ fn expect_agreement(steps: [Step], schedule: Schedule? = none, step_budget: Int?
   }
 }
 
-test "the heap agrees with a collector that knows its roots" (steps: List<Step>) {
-  expect_agreement(steps)
+test "the heap agrees with a collector that knows its roots" (operations: List<Operation>) {
+  expect_agreement(operations)
 }
 
-// Generated lists are short, and seldom lose a cycle. These steps release as often as they insert.
-fn long_run(edit rng: random.Rng) -> List<Step> {
+// Generated lists are short, and seldom lose a cycle. These operations release as often as they
+// insert.
+fn long_run(edit rng: random.Rng) -> List<Operation> {
   List.filled_by(300, _ => {
     pick = u8(rng.below(256))
     match rng.below(20) {
-      0..=3 => Step.insert(rng.chance(0.3))
+      0..=3 => Operation.insert(rng.chance(0.3))
       4..=8 => :release(pick)
       9..=14 => :link(pick, u8(rng.below(256)))
       15 => :unlink(pick)
@@ -225,22 +226,23 @@ test "the heap and the model agree over long runs that lose many cycles" (seed: 
 test "the heap and the model agree on when to collect, and on which generation" (seed: u32) {
   var rng = random.new(seed)
   schedule = Schedule { young_limit: 1 + rng.below(3), ratio: 1 + rng.below(2) }
-  var steps = long_run(edit rng)
+  var operations = long_run(edit rng)
 
   // Frequent full collections would leave the schedule nothing to do.
   rate = if rng.chance(0.5) { 0.1 } else { 1.0 }
-  steps.retain(step => match step {
+  operations.retain(operation => match operation {
     :collect(generation) => rng.chance(if generation is :oldest { 0.1 } else { rate })
     else => true
   })
 
-  expect_agreement(steps, schedule)
+  expect_agreement(operations, schedule)
 }
 
 // Nothing revives itself here, since a round may spare what a revived object reaches with no call.
 test "the heap and the model agree if each full collection is a round of steps" (seed: u32) {
   var rng = random.new(seed)
   schedule = Schedule { young_limit: 1 + rng.below(3), ratio: 1 + rng.below(2) }
-  steps = long_run(edit rng).map(step => if step is :insert(_) { Step.insert(false) } else { step })
-  expect_agreement(steps, schedule, 1 + rng.below(30))
+  operations = long_run(edit rng)
+    .map(operation => if operation is :insert(_) { Operation.insert(false) } else { operation })
+  expect_agreement(operations, schedule, 1 + rng.below(30))
 }

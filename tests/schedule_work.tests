@@ -9,7 +9,7 @@ fn fill(edit heap: Heap<Node>, array: Id, item: Id, times: Int) {
   for _ in 0..times { link(edit heap, array, item) }
 }
 
-// Fills an array with one shared item, and loses a cycle at each step.
+// Fills an array with one shared item, and loses a cycle for each link that it adds.
 fn visits_to_fill(size: Int) -> Int {
   before = Meter.links()
   var heap = new_heap(Schedule { young_limit: 10, ratio: 2 })

@@ -8,7 +8,7 @@ data Unruly { links: List<Ref> = [] }
 
 data World {
   rng: random.Rng,
-  steps_left: Size,
+  actions_left: Size,
   uses_rounds: Bool,
   roots: List<Ref> = [],
   ids: List<Id> = [],
@@ -32,7 +32,7 @@ Unruly is Object {
     heap.host.cleaned.add(id)
 
     heap.host.is_in_cleanup = true
-    for _ in 0..heap.host.rng.below(5) { take_step(edit heap) }
+    for _ in 0..heap.host.rng.below(5) { act(edit heap) }
     heap.host.is_in_cleanup = false
   }
 }
@@ -71,9 +71,9 @@ fn World.take_root(edit self) -> Ref? {
   @roots.swap_remove(@rng.below(@roots.size))
 }
 
-fn take_step(edit heap: Heap<Unruly>) {
-  if heap.host.steps_left == 0 { return }
-  heap.host.steps_left -= 1
+fn act(edit heap: Heap<Unruly>) {
+  if heap.host.actions_left == 0 { return }
+  heap.host.actions_left -= 1
   if heap.size() == 0 or heap.host.rng.chance(0.2) {
     root = heap.insert(Unruly {})
     heap.host.ids.push(root.id)
@@ -134,8 +134,8 @@ fn expect_harmless_run(seed: u32, uses_rounds: Bool) {
   var rng = random.new(seed)
   var schedule = Schedule { young_limit: 1 + rng.below(8), ratio: 1 + rng.below(3) }
   schedule.full_in_steps = uses_rounds and rng.chance(0.5)
-  var heap = Heap<Unruly>.new(World { rng, steps_left: 500, uses_rounds }, schedule)
-  while heap.host.steps_left > 0 { take_step(edit heap) }
+  var heap = Heap<Unruly>.new(World { rng, actions_left: 500, uses_rounds }, schedule)
+  while heap.host.actions_left > 0 { act(edit heap) }
 
   _ = heap.collect()
   expect lost(heap).is_empty()
