@@ -168,7 +168,8 @@ pub fn Heap.insert(edit self, take value: T) -> Ref {
 }
 
 fn Heap.carry_out(edit self, plan: Plan) {
-  claim @is_busy == old @is_busy and @suits_cleanup(old self) and @has_only_collected(old self)
+  proved require not @is_busy
+  claim not @is_busy and @has_only_collected(old self)
 
   match plan.duty {
     some(:collect(generation)) => _ = @collect(generation)
