@@ -1,7 +1,8 @@
-// Large heaps of several shapes, for the benchmark and for test/large.stet.
+// Large heaps of several shapes, for any benchmark, test or proof that needs one.
 import cycles { Heap, Id, Object, Ref }
 import random
 
+// This owns no memory, so any time or allocation that's measured is the heap's own.
 pub data Node { left: Ref? = none, right: Ref? = none }
 
 pub Node is Object {
@@ -68,4 +69,52 @@ fn add_tangle(edit heap: Heap<Node>, size: Size, root: Id) -> Ref {
   }
 
   head
+}
+
+// Grids and tables need more links than a Node has. A list in Node would slow every other
+// benchmark.
+pub data Array { links: List<Ref> = [] }
+
+pub Array is Object {
+  Host = Int
+
+  fn each_link(self, visit: fn(Ref)) {
+    for link in @links { visit(link) }
+  }
+
+  spec fn refs(self) -> [Ref] { @links }
+
+  fn clean_up(edit _heap: Heap<Array>, _id: Id) {}
+}
+
+// The objects are made row by row, and each links to its four neighbors. Returns a corner.
+pub fn add_grid(edit heap: Heap<Array>, side: Size) -> Ref {
+  squares = List.filled_by(side * side, _ => heap.insert(Array {}))
+  for index, square in squares {
+    if index % side > 0 { link_both_ways(edit heap, square.id, squares[index - 1].id) }
+    if index >= side {
+      link_both_ways(edit heap, square.id, squares[index - side].id)
+    }
+  }
+
+  corner = heap.retain(squares[0].id)
+  for square in take squares { heap.release(square) }
+  corner
+}
+
+fn link_both_ways(edit heap: Heap<Array>, first: Id, second: Id) {
+  for (from, to) in [(first, second), (second, first)] {
+    link = heap.retain(to)
+    heap.get(from).links.push(link)
+  }
+}
+
+// Returns an object that links to itself, and then to all the others.
+pub fn add_table(edit heap: Heap<Array>, size: Size, is_shuffled: Bool) -> Ref {
+  var rng = random.new(1)
+  var entries = List.filled_by(size, _ => heap.insert(Array {}))
+  if is_shuffled { rng.shuffle(edit entries[1..]) }
+  root = heap.retain(entries[0].id)
+  heap.get(root.id).links = entries
+  root
 }
