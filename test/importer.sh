@@ -1,27 +1,14 @@
 #!/bin/sh
 # Releases README.md's examples in a project of their own. Their Node has no `refs`, so this fails if
 # the package's proofs become its users' job, as with a `proved require` on a `pub` function.
-set -eu
+. test/support/project.sh
 
-package=$PWD
-project=$(mktemp -d)
-trap 'rm -rf "$project"' EXIT
-cd "$project"
-
-# Prints one of README.md's blocks of Stet, counting from 1.
-example() {
-  awk -v wanted="$1" '/^```/ { inside = /stet/ && ++seen == wanted; next } inside' "$package/README.md"
-}
-
-stet new . tool empty
-stet add "$package" local/cycles
-rm -f src/*.tests test/*
-{ example 1; example 3; } > src/main.stet
+{ example Node; example run_frames; } > src/main.stet
 stet release
 test "$(out/main)" = "$(printf '0\n2\nhen egg')"
 
-# The second example is another `main` for the first.
-{ example 1 | sed '/^fn main/,$d'; example 2; } > src/main.stet
+# This example has another `main` for the same Node.
+{ example_without_main Node; example print_dropped; } > src/main.stet
 stet release
 test "$(out/main)" = "old theme: 1 dropped"
 
